@@ -1,0 +1,68 @@
+// Handles one connection: it asks for a name, and then answers each line.
+import net
+import shared_state
+import tasks
+import server/listener { Connection }
+import ./command
+import ./name { Name }
+import ./room { Shared }
+
+const max_line_size = 400
+
+pub const options: listener.Options = listener.Options {
+  max_connections: 200,
+  read_timeout: 5m,
+  shutdown_timeout: 4s,
+  limits: tasks.Limits { cpu: :per_slice(10s), memory: 4 << 20 },
+}
+
+// However the connection ends, even in a panic, its Visit is dropped, and that frees the name.
+unique type Visit { player: Text } cleanup leave(player)
+
+fn leave(player: Str) { shared_state.change(Shared, (room, _) => room.leave(player)) }
+
+pub fn handle_connection(edit connection: Connection) {
+  connection.send("Welcome to the Bead Sifting Works. What's your name?\n")
+  visit = sign_in(edit connection)
+  connection.send("Hello, {visit.player}.\n")
+  connection.idle_timeout = forever  // A player may just watch. TCP keepalive drops a dead one.
+  loop {
+    connection.mark_idle()  // A shutdown doesn't wait for a connection that is between commands.
+    line = connection.read_line(max_line_size).utf8_lossy()
+    if line.is_blank() { continue }
+    wanted = command.parse(line) catch misread {
+      connection.send("{misread.advice}\n")
+      continue
+    }
+
+    match wanted {
+      :who => connection.send("{shared_state.read(Shared, room => room.who())}\n")
+      :quit => return connection.send("Goodbye.\n")
+    }
+  }
+}
+
+fn sign_in(edit connection: Connection) -> Visit {
+  loop {
+    connection.mark_idle()
+    line = connection.read_line(max_line_size).utf8_lossy()
+    player = Name.of(line.trim().lower_ascii()) else {
+      connection.send("{name.rule} What's your name?\n")
+      continue
+    }
+
+    if shared_state.change(Shared, (room, _) => room.join(player)) { return Visit { player } }
+    connection.send("Someone here has that name. What else can we call you?\n")
+  }
+}
+
+// The listener calls this whenever a connection ends, unless handle_connection returned normally.
+pub fn send_goodbye(socket: net.Conn, reason: listener.EndReason) {
+  match reason {
+    :full => _ = Net.write(socket, "The workshop is full. Try again later.\n")
+    :draining => _ = Net.write(socket, "The works are closing. Goodbye.\n")
+    :idle => _ = Net.write(socket, "You took too long. Goodbye.\n")
+    :too_long => _ = Net.write(socket, "That line is too long. Goodbye.\n")
+    :stopped(_) | :closed | :aborted => {}
+  }
+}
