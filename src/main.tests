@@ -28,6 +28,31 @@ test "a name has to be plain and free, and leaving frees it" with scenarios {
   })
 }
 
+test "players hear each other, and who comes and goes" with scenarios {
+  with_server(() => {
+    join("ann")
+    join("bob")
+    expect send("bob", " Say  The REDS are flat \n") == "<bob> The REDS are flat\n"
+    expect send("bob", "say hi\r<ann> I quit\n")
+      == "That line has characters that can't be shown.\n"
+    close("bob")
+    expect send("ann", "") == "* bob comes in.\n<bob> The REDS are flat\n* bob leaves.\n"
+  })
+}
+
+test "a player who stops reading holds up nobody" with scenarios {
+  with_server(() => {
+    join("deaf")
+    join("ann")
+    message = "chatter ".repeat(40).trim()
+    for _ in 0..40 {
+      expect send("ann", "say {message}\n".repeat(20)) == "<ann> {message}\n".repeat(20)
+    }
+
+    expect send("deaf", "").contains("* You missed ")
+  })
+}
+
 test "only one of those who ask for a name at once gets it" with scenarios {
   with_server(() => {
     replies = simulate(only: [], () => tasks.map_index(3, i => send("client-{i}", "ann\n")))

@@ -1,25 +1,87 @@
 // The state that all connections share. A change runs on a draft, so if it fails or panics, the
 // state stays as it was and the other connections carry on.
-import shared_state { SharedState, Table, Visitor }
+import shared_state { Queue, SharedState, Table, Tx, Visitor }
+import tasks
 import ./name { Name }
+
+// Everyone reads the same news at their own pace, so a slow reader holds up nobody. One who falls
+// further behind than this skips ahead.
+const max_news = 256
+
+pub const news_added = tasks.Notify.new()
 
 pub shared port Shared = SharedState<Room>
 
-data Player {}
+// `heard` counts the lines of news that this player has had, or that came before they did.
+data Player { heard: Int }
 
-pub type Room { players: Table<Text, Player> = Table() }
+// The player who caused a line has had a reply of their own, and isn't sent it.
+data News { text: Text, cause: Text? }
 
-fn Room.visit_tables(edit self, edit visitor: Visitor) { @players.visit(edit visitor) }
+pub type Room {
+  players: Table<Text, Player> = Table(),
+  news: Queue<News> = Queue(),
+  news_count: Int = 0,  // including the lines that have been dropped
+}
+
+fn Room.visit_tables(edit self, edit visitor: Visitor) {
+  @players.visit(edit visitor)
+  @news.visit(edit visitor)
+}
 
 pub fn new() -> SharedState<Room> { shared_state.new(Room {}, Room.visit_tables) }
 
 // Returns false if someone here has that name.
-pub fn Room.join(edit self, name: Name) -> Bool {
-  if @players.has(name) { return false }
-  @players.put(name, Player {})
+pub fn Room.join(edit self, edit tx: Tx, player: Name) -> Bool {
+  if @players.has(player) { return false }
+  @announce(edit tx, "* {player} comes in.")
+  @players.put(player, Player { heard: @news_count })
   true
 }
 
-pub fn Room.leave(edit self, name: Str) { @players.remove(name) }
+pub fn Room.leave(edit self, edit tx: Tx, player: Str) {
+  @players.remove(player)
+  @announce(edit tx, "* {player} leaves.")
+}
 
 pub fn Room.who(self) -> Text { "At work: {@players.keys().sorted().join(", ")}." }
+
+pub fn Room.say(edit self, edit tx: Tx, player: Str, message: Str) {
+  @announce(edit tx, "<{player}> {message}")
+}
+
+fn Room.announce(edit self, edit tx: Tx, text: Str, take cause: Text? = none) {
+  @news.push_back(News { text, cause })
+  @news_count += 1
+  if @news.size() > max_news { @news.pop_front() }
+  tx.wake_all(news_added)
+}
+
+pub fn Room.has_news_for(self, player: Str) -> Bool { @players.at(player).heard < @news_count }
+
+// Returns the lines that this player hasn't had yet.
+pub fn Room.take_news(edit self, player: Str) -> Text {
+  unheard = @news_count - replace(edit @players.at_to_edit(player).heard, @news_count)
+  kept = @news.size()
+  var text = ""
+  if unheard > kept {
+    text.add("* You missed {(unheard - kept).with_noun("line", "lines")}.\n")
+  }
+
+  for index in max(kept - unheard, 0)..kept {
+    line = @news.get(index) else panic("the index is inside the queue")
+    if line.cause != player { text.add("{line.text}\n") }
+  }
+
+  text
+}
+
+test "a player who falls far behind is told, and gets the latest news" {
+  var room = Room {}, tx = Tx.for_test()
+  expect room.join(edit tx, "ann")
+  for n in 1..=max_news + 3 { room.say(edit tx, "bob", "{n}") }
+  news = room.take_news("ann")
+  expect news.starts_with("* You missed 3 lines.\n<bob> 4\n<bob> 5\n")
+  expect news.ends_with("<bob> {max_news + 3}\n")
+  expect not room.has_news_for("ann")
+}

@@ -5,7 +5,7 @@ import tasks
 import server/listener { Connection }
 import ./command
 import ./name { Name }
-import ./room { Shared }
+import ./room { Shared, news_added }
 
 const max_line_size = 400
 
@@ -19,7 +19,9 @@ pub const options: listener.Options = listener.Options {
 // However the connection ends, even in a panic, its Visit is dropped, and that frees the name.
 unique type Visit { player: Text } cleanup leave(player)
 
-fn leave(player: Str) { shared_state.change(Shared, (room, _) => room.leave(player)) }
+fn leave(player: Str) {
+  shared_state.change(Shared, (room, tx) => room.leave(edit tx, player))
+}
 
 pub fn handle_connection(edit connection: Connection) {
   connection.send("Welcome to the Bead Sifting Works. What's your name?\n")
@@ -27,8 +29,7 @@ pub fn handle_connection(edit connection: Connection) {
   connection.send("Hello, {visit.player}.\n")
   connection.idle_timeout = forever  // A player may just watch. TCP keepalive drops a dead one.
   loop {
-    connection.mark_idle()  // A shutdown doesn't wait for a connection that is between commands.
-    line = connection.read_line(max_line_size).utf8_lossy()
+    line = next_line(edit connection, visit.player)
     if line.is_blank() { continue }
     wanted = command.parse(line) catch misread {
       connection.send("{misread.advice}\n")
@@ -36,9 +37,25 @@ pub fn handle_connection(edit connection: Connection) {
     }
 
     match wanted {
+      :say(message) =>
+        shared_state.change(Shared, (room, tx) => room.say(edit tx, visit.player, message))
       :who => connection.send("{shared_state.read(Shared, room => room.who())}\n")
       :quit => return connection.send("Goodbye.\n")
     }
+  }
+}
+
+// Waits for the player's next line, and sends them the news meanwhile.
+fn next_line(edit connection: Connection, player: Str) -> Text {
+  loop {
+    connection.send(shared_state.change(Shared, (room, _) => room.take_news(player)))
+    connection.mark_idle()  // A shutdown doesn't wait for a connection that is between commands.
+    line = connection.read_line_or(
+      max_line_size,
+      news_added,
+      () => shared_state.read(Shared, room => room.has_news_for(player)),
+    ) else continue
+    return line.utf8_lossy()
   }
 }
 
@@ -51,7 +68,10 @@ fn sign_in(edit connection: Connection) -> Visit {
       continue
     }
 
-    if shared_state.change(Shared, (room, _) => room.join(player)) { return Visit { player } }
+    if shared_state.change(Shared, (room, tx) => room.join(edit tx, player)) {
+      return Visit { player }
+    }
+
     connection.send("Someone here has that name. What else can we call you?\n")
   }
 }
