@@ -1,6 +1,8 @@
 // The parts, their connections and the beads in them. Only this module can move a bead.
+import random { Rng }
 import ./bead { Bead }
-import ./device { Device, Outlet }
+import ./device { Device, Luck, Outlet, hole_count }
+import ./ledger { Ledger }
 import ./name { Name }
 
 pub const hopper = "hopper"
@@ -15,6 +17,14 @@ pub data Part {
   links: Map<Outlet, Target> = Map(),
 }
 
+pub fn Part.load(self) -> Int { @backlog.size + @plugs.size }
+
+pub fn Part.is_full(self) -> Bool { @load() >= @device.capacity() }
+
+pub spec fn Part.copies_of(self, bead: Bead) -> Int {
+  @backlog.count_of(bead) + @plugs.count_of(bead)
+}
+
 pub type Refusal =
   | no_such_part(name: Text)
   | name_taken(name: Text)
@@ -22,7 +32,16 @@ pub type Refusal =
   | no_such_outlet(name: Text, outlets: List<Outlet>)
   | uphill
 
-pub type Machine { pub readonly parts: Map<Text, Part> }
+pub type Machine { pub readonly parts: Map<Text, Part>, pub readonly ledger: Ledger = Ledger() }
+  // No bead is duplicated or lost: each one that came in is in one part, or has left, once.
+  claim every bead: Bead {
+    @parts.values().sum(part => part.copies_of(bead)) + @ledger.departed.count_of(bead)
+      == @ledger.arrived.count_of(bead)
+  }
+
+  // So the numbers that players are shown add up.
+  claim @parts.values().sum(part => part.backlog.size + part.plugs.size) + @ledger.scrapped
+    == @ledger.poured
 
 pub fn Machine.new() -> Machine {
   var parts = Map<Text, Part>()
@@ -65,4 +84,66 @@ fn Machine.falls_to(self, top: Str, bottom: Str) -> Bool {
   }
 
   reached.has(bottom)
+}
+
+pub fn Machine.has_room(self, target: Target) -> Bool {
+  match target {
+    :part(name) => not @parts[name].is_full()
+    :scrap => true
+  }
+}
+
+// Adds a new bead to the hopper. If that's full, the bead spills into the scrap.
+pub fn Machine.pour(edit self, bead: Bead) {
+  claim @ledger.arrived == old @ledger.arrived + [bead]
+
+  @ledger.note_poured(bead)
+  if @parts[hopper].is_full() {
+    @ledger.note_scrapped(bead)
+  } else {
+    @parts[hopper].backlog.push(bead)
+  }
+}
+
+// Runs every part for a moment. A bead moves one step at most, so a loop can't run forever.
+pub fn Machine.shake(edit self, edit rng: Rng) {
+  turns =
+    @parts.map((name, part) => (name, min(part.backlog.size, part.device.pace(part.plugs.size))))
+  for (name, bead_count) in turns {
+    for _ in 0..bead_count {
+      luck = Luck { hole: rng.below(hole_count), sticks: rng.below(3) == 0 }
+      if not @advance(name, luck) { break }
+    }
+  }
+}
+
+// Sends a part's first bead on its way. Returns false if it has nowhere to go, and then it holds up
+// the beads behind it.
+fn Machine.advance(edit self, name: Str, luck: Luck) -> Bool {
+  part = @parts[name]
+  match part.device.fate(part.backlog[0], part.plugs.size, luck) {
+    :leaves(outlet) => {
+      target = part.links.get(outlet) else return false
+      @move_first(name, target)
+    }
+    :plugs => {
+      edit clogged = @parts[name]
+      bead = clogged.backlog.remove(0)
+      clogged.plugs.push(bead)
+      true
+    }
+    :stays => false
+  }
+}
+
+// Moves a part's first bead to the target. Returns false if there's no room for it there.
+fn Machine.move_first(edit self, name: Str, target: Target) -> Bool {
+  if not @has_room(target) { return false }
+  bead = @parts[name].backlog.remove(0)
+  match target {
+    :part(receiver) => @parts[receiver].backlog.push(bead)
+    :scrap => @ledger.note_scrapped(bead)
+  }
+
+  true
 }

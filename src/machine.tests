@@ -1,7 +1,29 @@
+const small = Bead { length: 20, width: 20, thickness: 20, color: :red }
+const near_fit = Bead { length: 31, width: 31, thickness: 31, color: :green }
+const large = Bead { length: 60, width: 60, thickness: 60, color: :blue }
+
 fn machine_with(parts: [(Str, Device)]) -> Machine {
   var machine = Machine()
   for (name, device) in parts { machine.build(Name(name), device) }
   machine
+}
+
+// The hopper feeds a 3 mm sieve, which fills the bins "fines" and "rest".
+fn sieve_line() -> Machine {
+  var machine = machine_with([("mesh", :sieve(30)), ("fines", :bin), ("rest", :bin)])
+  machine.connect(hopper, :out, :part("mesh"))
+  machine.connect("mesh", :through, :part("fines"))
+  machine.connect("mesh", :over, :part("rest"))
+  machine
+}
+
+// Pours the beads before each of the shakes.
+fn Machine.run(edit self, shake_count: Int, beads: [Bead] = []) {
+  var rng = random.new(1)
+  for _ in 0..shake_count {
+    for bead in beads { @pour(bead) }
+    @shake(edit rng)
+  }
 }
 
 test "a part needs a free name and room on the floor" {
@@ -31,4 +53,57 @@ test "only a chute leads to the hopper, and every loop has a chute" {
   machine.connect("a", :through, :part("c"))
   machine.connect("up", :out, :part(each("hopper", "a", "up")))
   machine.connect("c", :roll, :part("up"))
+}
+
+test "beads are sorted, one step for each shake" {
+  var machine = sieve_line()
+  machine.run(1, [small, large, small])
+  expect machine.parts["mesh"].backlog == [small, large, small]
+  machine.run(1)
+  expect machine.parts["fines"].backlog == [small, small]
+  expect machine.parts["rest"].backlog == [large]
+}
+
+test "a bead waits at an outlet that leads nowhere, and holds up the others" {
+  var machine = machine_with([("mesh", :sieve(30))])
+  machine.connect(hopper, :out, :part("mesh"))
+  machine.connect("mesh", :through, :scrap)
+  machine.run(1, [small, large, small])
+  machine.run(5)
+  expect machine.parts["mesh"].backlog == [large, small] and machine.ledger.scrapped == 1
+}
+
+test "a full bin backs the line up, until the hopper spills" {
+  var machine = sieve_line()
+  machine.run(450, [large])
+  expect machine.parts.map((_, part) => part.load()) == [200, 40, 0, 200]
+  expect machine.ledger.poured == 450 and machine.ledger.scrapped == 10
+}
+
+test "near fits plug every hole in time, and then even small beads ride over" {
+  var machine = sieve_line()
+  machine.connect("mesh", :over, :scrap)
+  machine.run(400, [near_fit])  // The last hole takes 36 beads on average.
+  machine.connect("mesh", :over, :part("rest"))
+  expect machine.parts["mesh"].plugs == List.filled(hole_count, near_fit)
+  machine.run(20, [small])
+  expect machine.parts["fines"].backlog.is_empty() and machine.parts["rest"].backlog.has(small)
+}
+
+test "returned leftovers swamp a loop, and every one is still there" {
+  var machine = sieve_line()
+  machine.build("back", :chute)
+  machine.connect("mesh", :over, :part("back"))
+  machine.connect("back", :out, :part(hopper))
+  mix = [large, large, large, small]
+  machine.run(100, mix)
+  expect machine.ledger.scrapped == 0
+  expect machine.parts.values().sum(part => part.backlog.count(bead => bead == large)) == 300
+
+  // Once the loop is full of leftovers, every fresh bead spills.
+  machine.run(200, mix)
+  before = machine
+  machine.run(100, mix)
+  expect machine.ledger.scrapped == before.ledger.scrapped + 400
+  expect machine.parts["fines"].load() == before.parts["fines"].load() < 150
 }

@@ -1,0 +1,24 @@
+// The count of beads that have come into the machine and gone out of it. For the proofs, it also
+// remembers which beads those were.
+import ./bead { Bead }
+
+pub type Ledger {
+  pub readonly poured: Int = 0,
+  pub readonly scrapped: Int = 0,
+  pub readonly arrived: ProofOnly<List<Bead>> = proof_only([]),
+  pub readonly departed: ProofOnly<List<Bead>> = proof_only([]),
+}
+  claim @arrived.size == @poured
+  claim @departed.size == @scrapped
+
+pub fn Ledger.new() -> Ledger { Ledger {} }
+
+pub fn Ledger.note_poured(edit self, bead: Bead) {
+  @poured += 1
+  @arrived = proof_only(@arrived + [bead])
+}
+
+pub fn Ledger.note_scrapped(edit self, bead: Bead) {
+  @scrapped += 1
+  @departed = proof_only(@departed + [bead])
+}
