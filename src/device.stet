@@ -36,6 +36,8 @@ pub fn Device.outlets(self) -> List<Outlet> {
   }
 }
 
+pub fn Device.has_holes(self) -> Bool { self is :sieve(_) | :slot(_) }
+
 // Returns how many beads the part can hold, including those that plug its holes.
 pub fn Device.capacity(self) -> Int {
   match self {

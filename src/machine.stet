@@ -1,7 +1,7 @@
 // The parts, their connections and the beads in them. Only this module can move a bead.
 import random { Rng }
 import ./bead { Bead }
-import ./device { Device, Luck, Outlet, hole_count }
+import ./device { Device, Luck, Outlet, hole_count, kind_name }
 import ./ledger { Ledger }
 import ./name { Name }
 
@@ -31,6 +31,10 @@ pub type Refusal =
   | too_many_parts
   | no_such_outlet(name: Text, outlets: List<Outlet>)
   | uphill
+  | hopper_is_fixed
+  | not_adjustable(name: Text)
+  | no_holes(name: Text)
+  | same_part
 
 pub type Machine { pub readonly parts: Map<Text, Part>, pub readonly ledger: Ledger = Ledger() }
   // No bead is duplicated or lost: each one that came in is in one part, or has left, once.
@@ -146,4 +150,65 @@ fn Machine.move_first(edit self, name: Str, target: Target) -> Bool {
   }
 
   true
+}
+
+// Knocks a part's plugs loose, onto the end of its backlog. Returns how many there were.
+pub fn Machine.knock(edit self, name: Str) -> Int fails Refusal {
+  if not @part(name).device.has_holes() { fail Refusal.no_holes(name) }
+  @loosen_plugs(name)
+}
+
+fn Machine.loosen_plugs(edit self, name: Str) -> Int {
+  edit part = @parts[name]
+  plug_count = part.plugs.size
+  part.backlog.append(part.plugs.take())
+  plug_count
+}
+
+// Gives a part a new size or angle. A new mesh has no plugs, so the old one's come loose.
+pub fn Machine.adjust(edit self, name: Str, device: Device) fails Refusal {
+  if kind_name(@part(name).device) != kind_name(device) { fail Refusal.not_adjustable(name) }
+  _ = @loosen_plugs(name)
+  @parts[name].device = device
+}
+
+// Carries as much of a part's backlog to the target as fits there. Returns how many beads that was.
+pub fn Machine.tip(edit self, name: Str, target: Target) -> Int fails Refusal {
+  claim if succeeds {
+    @parts.has(name) and @parts[name].plugs == (old @parts)[name].plugs
+  }
+
+  claim if succeeds and target is :scrap { @parts[name].backlog.is_empty() }
+
+  bead_count = @part(name).backlog.size
+  if target is :part(receiver) {
+    _ = @part(receiver)
+    if receiver == name { fail Refusal.same_part }
+  }
+
+  for moved in 0..bead_count {
+    invariant @parts.has(name) and @parts[name].plugs == (old @parts)[name].plugs
+    invariant @parts[name].backlog.size == bead_count - moved
+
+    if not @move_first(name, target) { return moved }
+  }
+
+  bead_count
+}
+
+pub data Salvage { returned: Int, scrapped: Int }
+
+// Takes a part out. Its beads go back to the hopper, or to the scrap once that's full.
+pub fn Machine.remove(edit self, name: Str) -> Salvage fails Refusal {
+  if @part(name).device is :hopper { fail Refusal.hopper_is_fixed }
+  _ = @loosen_plugs(name)
+  returned = @tip(name, :part(hopper))
+  scrapped = @tip(name, :scrap)
+  @parts.retain((other, _) => other != name)
+  for other in @parts.keys() { @disconnect(other, name) }
+  Salvage { returned, scrapped }
+}
+
+fn Machine.disconnect(edit self, name: Str, receiver: Str) {
+  @parts[name].links.retain((_, target) => target != :part(receiver))
 }

@@ -107,3 +107,47 @@ test "returned leftovers swamp a loop, and every one is still there" {
   expect machine.ledger.scrapped == before.ledger.scrapped + 400
   expect machine.parts["fines"].load() == before.parts["fines"].load() < 150
 }
+
+fn clogged_line() -> Machine {
+  var machine = sieve_line()
+  machine.run(30, [near_fit])
+  machine.run(2)
+  expect machine.parts["mesh"].plugs.size > 0 and machine.parts["mesh"].backlog.is_empty()
+  machine
+}
+
+test "a knock frees the plugs, which wait their turn again" {
+  var machine = clogged_line()
+  plugs = machine.parts["mesh"].plugs
+  expect machine.knock("mesh") == plugs.size
+  expect machine.parts["mesh"].plugs.is_empty() and machine.parts["mesh"].backlog == plugs
+  expect machine.knock("rest") fails :no_holes("rest")
+}
+
+test "a wider mesh lets the old plugs through" {
+  var machine = clogged_line()
+  plugs = machine.parts["mesh"].plugs
+  expect machine.adjust("mesh", :slot(31)) fails :not_adjustable("mesh")
+  machine.adjust("mesh", :sieve(31))
+  machine.run(2)
+  expect machine.parts["fines"].backlog == plugs
+}
+
+test "a tip moves what fits, and leaves the rest" {
+  var machine = sieve_line()
+  for _ in 0..50 { machine.pour(large) }
+  expect machine.tip(hopper, :part(hopper)) fails :same_part
+  expect machine.tip("rest", :part("nope")) fails :no_such_part("nope")
+  expect machine.tip(hopper, :part("mesh")) == 40
+  expect machine.tip(hopper, :scrap) == 10 and machine.ledger.scrapped == 10
+}
+
+test "a part that's removed gives up its beads, its plugs and its connections" {
+  var machine = clogged_line()
+  plug_count = machine.parts["mesh"].plugs.size
+  for _ in 0..199 { machine.pour(large) }
+  expect machine.remove(hopper) fails :hopper_is_fixed
+  expect machine.remove("mesh") == Salvage { returned: 1, scrapped: plug_count - 1 }
+  expect machine.parts.keys() == [hopper, "fines", "rest"]
+  expect machine.parts[hopper].links.is_empty() and machine.parts[hopper].backlog.last() == near_fit
+}
