@@ -15,6 +15,15 @@ pub data Bead { length: Tenths, width: Tenths, thickness: Tenths, color: Color }
 // Returns the thickness as a percentage of the length, so a ball has 100.
 pub fn Bead.roundness(self) -> Int { @thickness * 100 / @length }
 
+pub fn count_color(beads: [Bead], color: Color) -> Int { beads.count(bead => bead.color == color) }
+
+// Returns the color's share as a percentage. It's rounded down, so it never promises too much.
+pub fn purity(beads: [Bead], color: Color) -> Int {
+  require not beads.is_empty()
+
+  count_color(beads, color) * 100 / beads.size
+}
+
 pub fn millimeters(tenths: Int) -> Text { "{tenths / 10}.{tenths % 10}" }
 
 // Reads millimeters with at most one decimal place, such as "4" or "4.5".

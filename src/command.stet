@@ -1,6 +1,6 @@
 // Turns what a player typed into a command.
 
-pub type Command = say(message: Text) | who | quit
+pub type Command = look | say(message: Text) | who | quit
 
 // A line that isn't a command, and what to tell the player about it.
 pub data Misread { advice: Text }
@@ -14,6 +14,7 @@ pub fn parse(line: Str) -> Command fails Misread {
   lowered = line.lower_ascii()
   match lowered.words().list() {
     ["say", _, ..] => :say(line.trim()["say".size..].trim())
+    ["look" | "l"] => :look
     ["who"] => :who
     ["quit"] => :quit
     else => fail Misread { advice: "That isn't a command." }

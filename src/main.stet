@@ -6,14 +6,18 @@ import server/listener
 import ./room { Shared }
 import ./talk
 
+type ShakeMillis = Int where 1 <= it <= 60_000
+
 data Options is cli.Cli {
-  listen: net.Address,  // where players connect
+  listen: net.Address,           // where players connect
+  shake_ms: ShakeMillis = 1000,  // the time between shakes
+  seed: u64?,                    // repeats the same deliveries and luck
 }
 
 // The exit code is 2 for a bad option, and 1 for any other failure.
 fn main() {
-  Options { listen: address } = cli.read<Options>("beadworks")
-  with Shared = room.new() {
+  Options { listen: address, shake_ms, seed } = cli.read<Options>("beadworks")
+  with Shared = room.new(seed else Random.bytes(8).load_le64(0)) {
     has_listened = listener.serve(
       address.host,
       address.port,
@@ -21,6 +25,7 @@ fn main() {
       port => Console.line("listening on {address.line_with_port(port)}"),
       connection => talk.handle_connection(edit connection),
       talk.send_goodbye,
+      background: () => room.keep_shaking(Duration.from_ms(shake_ms)),
     )
     if not has_listened { tasks.quit(1) }
   }

@@ -1,10 +1,10 @@
 // These tests run the real main on a simulated network and clock, so a wait takes no time and a
 // race can be repeated.
 import tasks
-import server/scenarios { checkpoint, close, send_sigterm, write_bytes }
+import server/scenarios { checkpoint, close, send_sigterm, wait, write_bytes }
 
 fn with_server(scenario: fn()) {
-  scenarios.run(main, settings: ["--listen", "127.0.0.1:8090"], scenario)
+  scenarios.run(main, settings: ["--listen", "127.0.0.1:8090", "--seed", "1"], scenario)
 }
 
 // Sends text on the named connection, which stays open, and returns what arrives within a second.
@@ -57,6 +57,16 @@ test "only one of those who ask for a name at once gets it" with scenarios {
   with_server(() => {
     replies = simulate(only: [], () => tasks.map_index(3, i => send("client-{i}", "ann\n")))
     expect replies.count(reply => reply.contains("Hello, ann.")) == 1
+  })
+}
+
+test "the hopper fills by itself, and players hear when it spills" with scenarios {
+  with_server(() => {
+    join("ann")
+    expect send("ann", "look\n").contains("100/200  out > NOWHERE")
+    wait(20s)
+    expect send("ann", "") == "* The hopper is full, and fresh beads are spilling into the scrap.\n"
+    expect send("ann", "look\n").contains(" = 200 in the works + ")
   })
 }
 

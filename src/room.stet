@@ -3,6 +3,8 @@
 import shared_state { Queue, SharedState, Table, Tx, Visitor }
 import tasks
 import ./name { Name }
+import ./view
+import ./workshop { Workshop }
 
 // Everyone reads the same news at their own pace, so a slow reader holds up nobody. One who falls
 // further behind than this skips ahead.
@@ -19,6 +21,8 @@ data Player { heard: Int }
 data News { text: Text, cause: Text? }
 
 pub type Room {
+  // It's frozen so that a change that leaves it alone, such as taking the news, needn't copy it.
+  pub readonly workshop: Frozen<Workshop>,
   players: Table<Text, Player> = Table(),
   news: Queue<News> = Queue(),
   news_count: Int = 0,  // including the lines that have been dropped
@@ -29,7 +33,24 @@ fn Room.visit_tables(edit self, edit visitor: Visitor) {
   @news.visit(edit visitor)
 }
 
-pub fn new() -> SharedState<Room> { shared_state.new(Room {}, Room.visit_tables) }
+pub fn new(seed: u64) -> SharedState<Room> {
+  shared_state.new(Room { workshop: Frozen.of(Workshop(seed)) }, Room.visit_tables)
+}
+
+// Shakes the machine at a steady pace, until it's canceled. A panic only costs one shake.
+pub fn keep_shaking(interval: Duration) {
+  while tasks.sleep(interval) is :woke {
+    tasks.isolated(() => shared_state.change(Shared, (room, tx) => room.tick(edit tx))) catch why {
+      Log.line("a shake failed: {why}")
+    }
+  }
+}
+
+fn Room.tick(edit self, edit tx: Tx) {
+  for event in @workshop.edit_value(workshop => workshop.tick()) {
+    @announce(edit tx, "* {view.event_text(event)}")
+  }
+}
 
 // Returns false if someone here has that name.
 pub fn Room.join(edit self, edit tx: Tx, player: Name) -> Bool {
@@ -77,7 +98,7 @@ pub fn Room.take_news(edit self, player: Str) -> Text {
 }
 
 test "a player who falls far behind is told, and gets the latest news" {
-  var room = Room {}, tx = Tx.for_test()
+  var room = Room { workshop: Frozen.of(Workshop(1)) }, tx = Tx.for_test()
   expect room.join(edit tx, "ann")
   for n in 1..=max_news + 3 { room.say(edit tx, "bob", "{n}") }
   news = room.take_news("ann")

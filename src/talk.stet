@@ -6,6 +6,7 @@ import server/listener { Connection }
 import ./command
 import ./name { Name }
 import ./room { Shared, news_added }
+import ./view
 
 const max_line_size = 400
 
@@ -39,6 +40,8 @@ pub fn handle_connection(edit connection: Connection) {
     match wanted {
       :say(message) =>
         shared_state.change(Shared, (room, tx) => room.say(edit tx, visit.player, message))
+      :look =>
+        connection.send("{shared_state.read(Shared, room => view.overview(room.workshop))}\n")
       :who => connection.send("{shared_state.read(Shared, room => room.who())}\n")
       :quit => return connection.send("Goodbye.\n")
     }

@@ -1,0 +1,73 @@
+// What players are shown of the workshop.
+import ./bead { Bead, Color, millimeters }
+import ./device { Device, Outlet, hole_count, kind_name }
+import ./machine { Machine, Part, Target }
+import ./workshop { Event, Workshop }
+
+const gauge_width = 10
+
+// Shows every part on a line, and accounts for every bead.
+pub fn overview(workshop: Workshop) -> Text {
+  machine = workshop.machine
+  shakes_left = workshop.shakes_to_next_delivery().with_noun("shake", "shakes")
+  var lines: List<Text> = ["Delivery {workshop.delivery_number()} pours for {shakes_left} more."]
+  name_width = machine.parts.keys().map(name => name.size).max() else panic("there's a hopper")
+  for name, part in machine.parts {
+    lines.push(
+      "  {name.pad_end(name_width)} {device_text(part.device).pad_end(10)} {gauge(part)}  {status(machine, part)}"
+    )
+  }
+
+  held = machine.parts.values().sum(part => part.load())
+  ledger = machine.ledger
+  lines.push("{ledger.poured} poured = {held} in the works + {ledger.scrapped} scrapped")
+  lines.join("\n")
+}
+
+pub fn device_text(device: Device) -> Text {
+  match device {
+    :sieve(size) | :slot(size) => "{kind_name(device)} {millimeters(size)}"
+    :ramp(roundness) => "ramp {roundness}%"
+    :hopper | :chute | :bin => kind_name(device)
+  }
+}
+
+pub fn target_text(target: Target) -> Str {
+  match target {
+    :part(name) => name
+    :scrap => "scrap"
+  }
+}
+
+fn gauge(part: Part) -> Text {
+  capacity = part.device.capacity()
+  bar = "#".repeat((part.load() * gauge_width).ceil_div(capacity)).pad_end(gauge_width, '.')
+  "[{bar}] {"{part.load()}/{capacity}".pad_start(7)}"
+}
+
+fn status(machine: Machine, part: Part) -> Text {
+  if part.device is :bin { return main_color(part.backlog) }
+  var notes = part.device.outlets().map(outlet => link_text(machine, part, outlet))
+  if not part.plugs.is_empty() { notes.push("{part.plugs.size}/{hole_count} plugged") }
+  notes.join(", ")
+}
+
+fn link_text(machine: Machine, part: Part, outlet: Outlet) -> Text {
+  target = part.links.get(outlet) else return "{outlet} > NOWHERE"
+  "{outlet} > {target_text(target)}{if machine.has_room(target) { "" } else { " (FULL)" }}"
+}
+
+fn main_color(beads: [Bead]) -> Text {
+  if beads.is_empty() { return "empty" }
+  color = Color.all.max_by(color => bead.count_color(beads, color)) else panic("there are colors")
+  "{bead.purity(beads, color)}% {color}"
+}
+
+pub fn event_text(event: Event) -> Text {
+  match event {
+    :new_delivery(number) => "Delivery {number} starts to pour, with new shapes for every color."
+    :spilling => "The hopper is full, and fresh beads are spilling into the scrap."
+    :clogging(name) => "Half of the holes in {name} are plugged. Someone should knock it."
+    :bin_full(name) => "The bin {name} is full."
+  }
+}

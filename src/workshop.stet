@@ -1,0 +1,71 @@
+// The whole game, and what happens in it as time passes. Time is counted in shakes.
+import random { Rng }
+import ./delivery { Delivery }
+import ./device { hole_count }
+import ./machine { Machine }
+
+const first_load = 100  // So there's something to study at once.
+const beads_per_shake = 6
+const shakes_per_delivery = 600
+const spill_quiet_shakes = 30  // A spill is only news after this long without one.
+
+pub type Workshop {
+  pub machine: Machine = Machine(),
+  pub readonly now: Int = 0,
+  delivery: Delivery,
+  last_spill: Int? = none,
+  rng: Rng,
+}
+
+pub type Event = new_delivery(number: Int) | spilling | clogging(name: Text) | bin_full(name: Text)
+
+pub fn Workshop.new(seed: u64) -> Workshop {
+  var rng = random.new(seed)
+  delivery = Delivery(edit rng)
+  var workshop = Workshop { delivery, rng }
+  _ = workshop.pour(first_load)
+  workshop
+}
+
+pub fn Workshop.delivery_number(self) -> Int { @now / shakes_per_delivery + 1 }
+
+pub fn Workshop.shakes_to_next_delivery(self) -> Int {
+  shakes_per_delivery - @now % shakes_per_delivery
+}
+
+// Lets one shake pass. Fresh beads are poured last, so returned leftovers can crowd them out.
+pub fn Workshop.tick(edit self) -> List<Event> {
+  @now += 1
+  before = @warnings()
+  @machine.shake(edit @rng)
+  var events = @warnings().filter(warning => not before.has(warning))
+  if @now % shakes_per_delivery == 0 {
+    @delivery = Delivery(edit @rng)
+    events.push(:new_delivery(@delivery_number()))
+  }
+
+  if @pour(beads_per_shake) > 0 {
+    is_old_news = @last_spill is some(spill) and @now - spill <= spill_quiet_shakes
+    if not is_old_news { events.push(:spilling) }
+    @last_spill = @now
+  }
+
+  events
+}
+
+// Returns how many of the beads spilled.
+fn Workshop.pour(edit self, bead_count: Int) -> Int {
+  scrapped = @machine.ledger.scrapped
+  for _ in 0..bead_count { @machine.pour(@delivery.next_bead(edit @rng)) }
+  @machine.ledger.scrapped - scrapped
+}
+
+fn Workshop.warnings(self) -> List<Event> {
+  var warnings = List<Event>()
+  for name, part in @machine.parts {
+    if part.plugs.size >= hole_count / 2 { warnings.push(:clogging(name)) }
+    if part.device is :bin and part.is_full() { warnings.push(:bin_full(name)) }
+  }
+
+  warnings
+}

@@ -1,0 +1,33 @@
+fn Workshop.run(edit self, shake_count: Int) -> List<Event> {
+  var events = List<Event>()
+  for _ in 0..shake_count { events.append(@tick()) }
+  events
+}
+
+test "beads pour with nobody there, and a long spill is announced once" {
+  var workshop = Workshop(1)
+  expect workshop.run(16).is_empty()
+  expect workshop.run(100) == [:spilling]
+  expect workshop.machine.ledger.poured == 100 + 116 * 6
+}
+
+test "a new delivery comes every 600 shakes" {
+  var workshop = Workshop(1)
+  workshop.machine.connect("hopper", :out, :scrap)
+  first = workshop.delivery
+  expect workshop.run(599).is_empty() and workshop.shakes_to_next_delivery() == 1
+  expect workshop.run(1) == [:new_delivery(2)]
+  expect workshop.delivery != first
+}
+
+test "a clog and a full bin are each announced once" {
+  var workshop = Workshop(1)
+  workshop.machine.build("mesh", :sieve(28))
+  workshop.machine.build("jar", :bin)
+  workshop.machine.connect("hopper", :out, :part("mesh"))
+  workshop.machine.connect("mesh", :through, :scrap)
+  workshop.machine.connect("mesh", :over, :scrap)
+  expect workshop.run(200).filter(event => event is not :spilling) == [:clogging("mesh")]
+  workshop.machine.connect("mesh", :over, :part("jar"))
+  expect workshop.run(200).filter(event => event is not :spilling) == [:bin_full("jar")]
+}
