@@ -70,6 +70,38 @@ test "the hopper fills by itself, and players hear when it spills" with scenario
   })
 }
 
+test "players work on one machine, and hear what the others do" with scenarios {
+  with_server(() => {
+    join("ann")
+    join("bob")
+    expect send("bob", "build sieve fine 3.8\n") == "You built fine (sieve 3.8).\n"
+    expect send("ann", "") == "* bob comes in.\n* bob built fine (sieve 3.8).\n"
+    for (line, reply) in [
+      ("set fine 4", "You set fine to sieve 4.0."),
+      ("set hopper 4", "A hopper has no setting."),
+      ("connect fine scrap", "Say which outlet of fine: through or over."),
+      ("connect fine over jar", "There's no part named jar."),
+      ("connect fine over scrap", "You connected fine over > scrap."),
+      ("knock fine", "You knocked 0 beads loose from fine."),
+      ("remove fine", "You removed fine, sending 0 beads to the hopper and 0 to the scrap."),
+    ] {
+      expect send("ann", "{line}\n") == "{reply}\n"
+    }
+
+    expect send("bob", "").lines().size == 4  // Nobody else hears of a refusal.
+  })
+}
+
+test "when players tip the same bin at once, only one of them gets its beads" with scenarios {
+  with_server(() => {
+    for i in 0..3 { join("p{i}") }
+    expect send("p0", "build bin jar\ntip hopper jar\n").contains("You tipped 100 beads")
+    replies = simulate(only: [], () => tasks.map_index(3, i => send("p{i}", "tip jar scrap\n")))
+    expect replies.count(reply => reply.contains("You tipped 100 beads")) == 1
+    expect replies.count(reply => reply.contains("You tipped 0 beads")) == 2
+  })
+}
+
 test "a mistake doesn't end the visit, and quit does" with scenarios {
   with_server(() => {
     join("ann")

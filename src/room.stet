@@ -2,7 +2,9 @@
 // state stays as it was and the other connections carry on.
 import shared_state { Queue, SharedState, Table, Tx, Visitor }
 import tasks
+import ./command { Action }
 import ./name { Name }
+import ./play
 import ./view
 import ./workshop { Workshop }
 
@@ -69,6 +71,13 @@ pub fn Room.who(self) -> Text { "At work: {@players.keys().sorted().join(", ")}.
 
 pub fn Room.say(edit self, edit tx: Tx, player: Str, message: Str) {
   @announce(edit tx, "<{player}> {message}")
+}
+
+// Returns the player's reply, and tells the others.
+pub fn Room.act(edit self, edit tx: Tx, player: Str, action: Action) -> Text {
+  deed = @workshop.edit_value(workshop => play.act(edit workshop, action))
+  @announce(edit tx, "* {player} {deed}", cause: player)
+  "You {deed}"
 }
 
 fn Room.announce(edit self, edit tx: Tx, text: Str, take cause: Text? = none) {

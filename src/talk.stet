@@ -3,10 +3,11 @@ import net
 import shared_state
 import tasks
 import server/listener { Connection }
-import ./command
+import ./command { Misread }
+import ./machine { Refusal }
 import ./name { Name }
+import ./play
 import ./room { Shared, news_added }
-import ./view
 
 const max_line_size = 400
 
@@ -27,24 +28,41 @@ fn leave(player: Str) {
 pub fn handle_connection(edit connection: Connection) {
   connection.send("Welcome to the Bead Sifting Works. What's your name?\n")
   visit = sign_in(edit connection)
-  connection.send("Hello, {visit.player}.\n")
+  connection.send(
+    "Hello, {visit.player}. Type help to learn the trade, or look to see the machine.\n"
+  )
   connection.idle_timeout = forever  // A player may just watch. TCP keepalive drops a dead one.
   loop {
     line = next_line(edit connection, visit.player)
     if line.is_blank() { continue }
-    wanted = command.parse(line) catch misread {
-      connection.send("{misread.advice}\n")
-      continue
+    reply = respond(visit.player, line) catch e {
+      match e {
+        Misread(misread) => Reply.text(misread.advice)
+        Refusal(refusal) => Reply.text(play.refusal_text(refusal))
+      }
     }
 
-    match wanted {
-      :say(message) =>
-        shared_state.change(Shared, (room, tx) => room.say(edit tx, visit.player, message))
-      :look =>
-        connection.send("{shared_state.read(Shared, room => view.overview(room.workshop))}\n")
-      :who => connection.send("{shared_state.read(Shared, room => room.who())}\n")
-      :quit => return connection.send("Goodbye.\n")
+    match reply {
+      :text(text) => connection.send("{text}\n")
+      :in_the_news => {}
+      :goodbye => return connection.send("Goodbye.\n")
     }
+  }
+}
+
+type Reply = text(Text) | in_the_news | goodbye
+
+fn respond(player: Str, line: Str) -> Reply fails Misread | Refusal {
+  match command.parse(line) {
+    :act(action) =>
+      :text(shared_state.change(Shared, (room, tx) => room.act(edit tx, player, action)))
+    :ask(question) => :text(shared_state.read(Shared, room => play.answer(room.workshop, question)))
+    :say(message) => {
+      shared_state.change(Shared, (room, tx) => room.say(edit tx, player, message))
+      :in_the_news
+    }
+    :who => :text(shared_state.read(Shared, room => room.who()))
+    :quit => :goodbye
   }
 }
 

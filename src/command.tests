@@ -1,0 +1,37 @@
+test "parts are built from their kind, name and setting" {
+  expect parse("BUILD Sieve Fine 3.5") == :act(:build("fine", :sieve(35)))
+  expect parse("build slot thin 2") == :act(:build("thin", :slot(20)))
+  expect parse("build ramp r {each("70", "70%")}") == :act(:build("r", :ramp(70)))
+  expect parse("build chute back") == :act(:build("back", :chute))
+  expect parse("build bin jar") == :act(:build("jar", :bin))
+}
+
+test "a part that makes no sense is refused" {
+  words = each(
+    "sieve a",
+    "sieve a 0",
+    "slot a 20.1",
+    "ramp a 0",
+    "ramp a 101",
+    "ramp a 7.5",
+    "bin a 3",
+    "hopper a",
+    "hopper a 3",
+    "bin scrap",
+    "bin 1st",
+  )
+  expect parse("build {words}") fails Misread { .. }
+}
+
+test "a command with the wrong words is explained" {
+  expect parse("knock") fails Misread {
+    advice: "Try:\n  knock PART               frees the near fits that plug its holes",
+  }
+}
+
+test "any line is a command or gets advice" (line: Text) {
+  _ = parse(line) catch misread {
+    expect not misread.advice.is_empty()
+    return
+  }
+}

@@ -1,0 +1,58 @@
+// The game's instructions.
+
+data Entry { usage: Text, purpose: Text }
+
+const entries: List<Entry> = [
+  Entry { usage: "look", purpose: "the whole machine, and what's in its way" },
+  Entry {
+    usage: "build sieve NAME MM",
+    purpose: "beads this WIDE or less go through, and the rest over",
+  },
+  Entry {
+    usage: "build slot NAME MM",
+    purpose: "beads this THICK or less go through, and the rest over",
+  },
+  Entry {
+    usage: "build ramp NAME PERCENT",
+    purpose: "beads this ROUND or more roll, and the rest slide",
+  },
+  Entry { usage: "build chute NAME", purpose: "carries beads back uphill, for another try" },
+  Entry { usage: "build bin NAME", purpose: "collects beads" },
+  Entry {
+    usage: "connect PART [OUTLET] TO",
+    purpose: "leads through, over, roll or slide to a part, or scrap",
+  },
+  Entry { usage: "set PART VALUE", purpose: "changes a sieve, a slot or a ramp" },
+  Entry { usage: "knock PART", purpose: "frees the near fits that plug its holes" },
+  Entry { usage: "tip PART TO", purpose: "empties it into another part, or scrap" },
+  Entry { usage: "remove PART", purpose: "takes it out, and returns its beads to the hopper" },
+  Entry { usage: "say MESSAGE", purpose: "talks to everyone" },
+  Entry { usage: "who", purpose: "lists the players" },
+  Entry { usage: "quit", purpose: "leaves the machine running without you" },
+]
+
+const introduction = """
+  Beads pour into the hopper all the time, and everyone shares one machine. No part
+  can see color, but in each delivery every color mostly comes in one shape.
+  """
+
+const first_steps = """
+  Roundness is thickness as a percentage of length. A first machine might be:
+    build sieve fine 3.8
+    build bin jar
+    connect fine through jar
+    connect fine over scrap
+    connect hopper fine
+  """
+
+fn lines(shown: [Entry]) -> Text {
+  shown.map(entry => "  {entry.usage.pad_end(25)}{entry.purpose}").join("\n")
+}
+
+pub fn text() -> Text { "{introduction}\n{lines(entries)}\n{first_steps}" }
+
+// Says how to use a command that was given the wrong words.
+pub fn advice(verb: Str?) -> Text {
+  matching = entries.filter(entry => entry.usage.words().first() == verb)
+  if matching.is_empty() { "That isn't a command. Try help." } else { "Try:\n{lines(matching)}" }
+}

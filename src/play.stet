@@ -1,0 +1,63 @@
+// Carries out a player's command, and words the answer.
+import ./command { Action, Misread, Question }
+import ./device { kind_name }
+import ./help
+import ./machine { Refusal, max_parts }
+import ./view { device_text, target_text }
+import ./workshop { Workshop }
+
+// Returns what was done, in words that follow "You" or the player's name.
+pub fn act(edit workshop: Workshop, action: Action) -> Text fails Refusal | Misread {
+  match action {
+    :build(name, device) => {
+      workshop.machine.build(name, device)
+      "built {name} ({device_text(device)})."
+    }
+    :connect(name, outlet, target) => {
+      workshop.machine.connect(name, outlet, target)
+      "connected {name} {outlet} > {target_text(target)}."
+    }
+    :set(name, setting) => {
+      device = command.parse_device(kind_name(workshop.machine.part(name).device), setting)
+      workshop.machine.adjust(name, device)
+      "set {name} to {device_text(device)}."
+    }
+    :knock(name) => "knocked {beads(workshop.machine.knock(name))} loose from {name}."
+    :tip(name, target) => {
+      moved = workshop.machine.tip(name, target)
+      left = workshop.machine.part(name).backlog.size
+      remark = if left > 0 { ", and had no room for {left} more" } else { "" }
+      "tipped {beads(moved)} from {name} into {target_text(target)}{remark}."
+    }
+    :remove(name) => {
+      salvage = workshop.machine.remove(name)
+      "removed {name}, sending {beads(salvage.returned)} to the hopper and {salvage.scrapped} to the scrap."
+    }
+  }
+}
+
+pub fn answer(workshop: Workshop, question: Question) -> Text {
+  match question {
+    :help => help.text()
+    :look => view.overview(workshop)
+  }
+}
+
+fn beads(count: Int) -> Text { count.with_noun("bead", "beads") }
+
+pub fn refusal_text(refusal: Refusal) -> Text {
+  match refusal {
+    :no_such_part(name) => "There's no part named {name}."
+    :name_taken(name) => "There's already a part named {name}."
+    :too_many_parts => "The floor only has room for {max_parts} parts. Remove one first."
+    :no_such_outlet(name, outlets) if outlets.is_empty() =>
+      "{name} has no outlet, but you can tip it."
+    :no_such_outlet(name, outlets) =>
+      "Say which outlet of {name}: {outlets.map(outlet => "{outlet}").join(" or ")}."
+    :uphill => "Beads don't fall uphill. It takes a chute to feed the hopper or close a loop."
+    :hopper_is_fixed => "The hopper is bolted down."
+    :not_adjustable(name) => "{name} can't be set that way."
+    :no_holes(name) => "{name} has no holes to plug."
+    :same_part => "You can't tip a part into itself."
+  }
+}
