@@ -4,6 +4,7 @@ import ./device { Device, Outlet, Percent }
 import ./help
 import ./machine { Target }
 import ./name { Name }
+import ./study { Measure }
 
 pub type Command = act(Action) | ask(Question) | say(message: Text) | who | quit
 
@@ -16,7 +17,12 @@ pub type Action =
   | tip(name: Text, target: Target)
   | remove(name: Text)
 
-pub type Question = help | look
+pub type Question =
+  | help
+  | look
+  | inspect(name: Text)
+  | sample(name: Text)
+  | chart(name: Text, measure: Measure)
 
 // A line that isn't a command, and what to tell the player about it.
 pub data Misread { advice: Text }
@@ -41,6 +47,9 @@ pub fn parse(line: Str) -> Command fails Misread {
     ["remove", name] => :act(:remove(name))
     ["help"] => :ask(:help)
     ["look" | "l"] => :ask(:look)
+    ["inspect" | "look" | "l", name] => :ask(:inspect(name))
+    ["sample", name] => :ask(:sample(name))
+    ["chart", name, measure] => :ask(:chart(name, parse_measure(measure)))
     ["say", _, ..] => :say(line.trim()["say".size..].trim())
     ["who"] => :who
     ["quit"] => :quit
@@ -73,6 +82,11 @@ fn parse_percent(text: Str) -> Percent? { Percent.of(try text.trim_suffix("%").p
 fn parse_outlet(word: Str) -> Outlet fails Misread {
   Outlet.from_name(word)
     else fail Misread { advice: "The outlets are out, through, over, roll and slide." }
+}
+
+fn parse_measure(word: Str) -> Measure fails Misread {
+  Measure.from_name(word)
+    else fail Misread { advice: "You can chart length, width, thickness or roundness." }
 }
 
 fn parse_target(word: Str) -> Target {

@@ -4,6 +4,9 @@ data Entry { usage: Text, purpose: Text }
 
 const entries: List<Entry> = [
   Entry { usage: "look", purpose: "the whole machine, and what's in its way" },
+  Entry { usage: "inspect PART", purpose: "its backlog, purity and plugs" },
+  Entry { usage: "sample PART", purpose: "the measurements of its newest beads" },
+  Entry { usage: "chart PART MEASURE", purpose: "colors by length, width, thickness or roundness" },
   Entry {
     usage: "build sieve NAME MM",
     purpose: "beads this WIDE or less go through, and the rest over",
@@ -38,6 +41,7 @@ const introduction = """
 
 const first_steps = """
   Roundness is thickness as a percentage of length. A first machine might be:
+    chart hopper width
     build sieve fine 3.8
     build bin jar
     connect fine through jar

@@ -82,6 +82,9 @@ test "players work on one machine, and hear what the others do" with scenarios {
       ("connect fine scrap", "Say which outlet of fine: through or over."),
       ("connect fine over jar", "There's no part named jar."),
       ("connect fine over scrap", "You connected fine over > scrap."),
+      ("inspect jar", "There's no part named jar."),
+      ("sample fine", "There's nothing to sample."),
+      ("chart fine color", "You can chart length, width, thickness or roundness."),
       ("knock fine", "You knocked 0 beads loose from fine."),
       ("remove fine", "You removed fine, sending 0 beads to the hopper and 0 to the scrap."),
     ] {

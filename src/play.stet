@@ -3,6 +3,7 @@ import ./command { Action, Misread, Question }
 import ./device { kind_name }
 import ./help
 import ./machine { Refusal, max_parts }
+import ./study
 import ./view { device_text, target_text }
 import ./workshop { Workshop }
 
@@ -36,10 +37,13 @@ pub fn act(edit workshop: Workshop, action: Action) -> Text fails Refusal | Misr
   }
 }
 
-pub fn answer(workshop: Workshop, question: Question) -> Text {
+pub fn answer(workshop: Workshop, question: Question) -> Text fails Refusal {
   match question {
     :help => help.text()
     :look => view.overview(workshop)
+    :inspect(name) => view.inspection(workshop.machine, name)
+    :sample(name) => study.sample(workshop.machine.part(name).backlog)
+    :chart(name, measure) => study.chart(workshop.machine.part(name).backlog, measure)
   }
 }
 

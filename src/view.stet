@@ -1,7 +1,8 @@
 // What players are shown of the workshop.
 import ./bead { Bead, Color, millimeters }
 import ./device { Device, Outlet, hole_count, kind_name }
-import ./machine { Machine, Part, Target }
+import ./machine { Machine, Part, Refusal, Target }
+import ./study
 import ./workshop { Event, Workshop }
 
 const gauge_width = 10
@@ -21,6 +22,26 @@ pub fn overview(workshop: Workshop) -> Text {
   held = machine.parts.values().sum(part => part.load())
   ledger = machine.ledger
   lines.push("{ledger.poured} poured = {held} in the works + {ledger.scrapped} scrapped")
+  lines.join("\n")
+}
+
+pub fn inspection(machine: Machine, name: Str) -> Text fails Refusal {
+  part = machine.part(name)
+  count = part.backlog.size.with_noun("bead", "beads")
+  contents = if part.device is :bin {
+    "holds {count}"
+  } else {
+    "has a backlog of {count}, and handles {part.device.pace(part.plugs.size)} a shake"
+  }
+
+  var lines: List<Text> = ["{name} ({device_text(part.device)}) {contents}."]
+  lines.append(study.colors(part.backlog))
+  for outlet in part.device.outlets() { lines.push("  {link_text(machine, part, outlet)}") }
+  if not part.plugs.is_empty() {
+    lines.push("{part.plugs.size} of its {hole_count} holes are plugged, by:")
+    lines.push(study.sample(part.plugs))
+  }
+
   lines.join("\n")
 }
 
