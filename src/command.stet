@@ -20,6 +20,7 @@ pub type Action =
 pub type Question =
   | help
   | look
+  | orders
   | inspect(name: Text)
   | sample(name: Text)
   | chart(name: Text, measure: Measure)
@@ -48,6 +49,7 @@ pub fn parse(line: Str) -> Command fails Misread {
     ["help"] => :ask(:help)
     ["look" | "l"] => :ask(:look)
     ["inspect" | "look" | "l", name] => :ask(:inspect(name))
+    ["orders"] => :ask(:orders)
     ["sample", name] => :ask(:sample(name))
     ["chart", name, measure] => :ask(:chart(name, parse_measure(measure)))
     ["say", _, ..] => :say(line.trim()["say".size..].trim())

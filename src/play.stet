@@ -41,6 +41,7 @@ pub fn answer(workshop: Workshop, question: Question) -> Text fails Refusal {
   match question {
     :help => help.text()
     :look => view.overview(workshop)
+    :orders => view.orders(workshop)
     :inspect(name) => view.inspection(workshop.machine, name)
     :sample(name) => study.sample(workshop.machine.part(name).backlog)
     :chart(name, measure) => study.chart(workshop.machine.part(name).backlog, measure)

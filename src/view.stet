@@ -2,6 +2,7 @@
 import ./bead { Bead, Color, millimeters }
 import ./device { Device, Outlet, hole_count, kind_name }
 import ./machine { Machine, Part, Refusal, Target }
+import ./order { Order }
 import ./study
 import ./workshop { Event, Workshop }
 
@@ -43,6 +44,20 @@ pub fn inspection(machine: Machine, name: Str) -> Text fails Refusal {
   }
 
   lines.join("\n")
+}
+
+pub fn orders(workshop: Workshop) -> Text {
+  var lines: List<Text> = ["Open orders:"]
+  for number, order in workshop.board.orders {
+    shakes_left = (order.due - workshop.now).with_noun("shake", "shakes")
+    lines.push("  {number}: {order_text(order)}, within {shakes_left}")
+  }
+
+  lines.join("\n")
+}
+
+fn order_text(order: Order) -> Text {
+  "{order.maker} wants {order.count} {order.color} at {order.purity}% purity, for {order.pay()} coins"
 }
 
 pub fn device_text(device: Device) -> Text {
@@ -90,5 +105,7 @@ pub fn event_text(event: Event) -> Text {
     :spilling => "The hopper is full, and fresh beads are spilling into the scrap."
     :clogging(name) => "Half of the holes in {name} are plugged. Someone should knock it."
     :bin_full(name) => "The bin {name} is full."
+    :order_posted(number, order) => "New order {number}: {order_text(order)}."
+    :order_expired(number) => "Order {number} ran out of time."
   }
 }

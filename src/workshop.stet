@@ -3,6 +3,7 @@ import random { Rng }
 import ./delivery { Delivery }
 import ./device { hole_count }
 import ./machine { Machine }
+import ./order { Board, Order }
 
 const first_load = 100  // So there's something to study at once.
 const beads_per_shake = 6
@@ -12,18 +13,26 @@ const spill_quiet_shakes = 30  // A spill is only news after this long without o
 pub type Workshop {
   pub machine: Machine = Machine(),
   pub readonly now: Int = 0,
+  pub readonly board: Board = Board(),
   delivery: Delivery,
   last_spill: Int? = none,
   rng: Rng,
 }
 
-pub type Event = new_delivery(number: Int) | spilling | clogging(name: Text) | bin_full(name: Text)
+pub type Event =
+  | new_delivery(number: Int)
+  | spilling
+  | clogging(name: Text)
+  | bin_full(name: Text)
+  | order_posted(number: Int, order: Order)
+  | order_expired(number: Int)
 
 pub fn Workshop.new(seed: u64) -> Workshop {
   var rng = random.new(seed)
   delivery = Delivery(edit rng)
   var workshop = Workshop { delivery, rng }
   _ = workshop.pour(first_load)
+  _ = workshop.renew_orders()
   workshop
 }
 
@@ -48,6 +57,15 @@ pub fn Workshop.tick(edit self) -> List<Event> {
     is_old_news = @last_spill is some(spill) and @now - spill <= spill_quiet_shakes
     if not is_old_news { events.push(:spilling) }
     @last_spill = @now
+  }
+
+  events + @renew_orders()
+}
+
+fn Workshop.renew_orders(edit self) -> List<Event> {
+  var events = @board.expire(@now).map(number => Event.order_expired(number))
+  while @board.post(@now, edit @rng) is some(number) {
+    events.push(:order_posted(number, @board.orders[number]))
   }
 
   events

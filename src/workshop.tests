@@ -1,7 +1,8 @@
+// Returns the events, apart from those about orders.
 fn Workshop.run(edit self, shake_count: Int) -> List<Event> {
   var events = List<Event>()
   for _ in 0..shake_count { events.append(@tick()) }
-  events
+  events.filter(event => event is not :order_posted(_, _) | :order_expired(_))
 }
 
 test "beads pour with nobody there, and a long spill is announced once" {
@@ -30,4 +31,14 @@ test "a clog and a full bin are each announced once" {
   expect workshop.run(200).filter(event => event is not :spilling) == [:clogging("mesh")]
   workshop.machine.connect("mesh", :over, :part("jar"))
   expect workshop.run(200).filter(event => event is not :spilling) == [:bin_full("jar")]
+}
+
+test "an order that runs out of time is replaced" {
+  var workshop = Workshop(1)
+  first =
+    workshop.board.orders.entry_list().min_by(entry => entry.value.due) else panic("no orders")
+  _ = workshop.run(first.value.due - 1)
+  expect workshop.board.orders.keys() == [1, 2, 3]
+  events = workshop.tick()
+  expect events == [:order_expired(first.key), :order_posted(4, workshop.board.orders[4])]
 }

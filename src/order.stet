@@ -1,0 +1,69 @@
+// The necklace makers' orders.
+import random { Rng }
+import ./bead { Bead, Color }
+
+const open_order_count = 3
+const shakes_per_order = 300
+const purities = [60, 70, 80, 85]
+const makers: List<Text> = ["Amara", "Bozena", "Chiyo", "Dario", "Esi", "Farid", "Greta", "Huan"]
+
+// Asks for `count` beads of one color, which make up at least `purity` percent of what's handed
+// over.
+pub data Order { maker: Text, color: Color, count: Int, purity: Int, due: Int }
+  where 1 <= count <= 200 and 50 <= purity <= 100
+
+pub fn Order.pay(self) -> Int { @count * (@purity - 40) / 10 }
+
+pub spec fn Order.is_met_by(self, beads: [Bead]) -> Bool {
+  wanted = beads.count(bead => bead.color == @color)
+  wanted >= @count and wanted * 100 >= @purity * beads.size
+}
+
+pub type Shortfall =
+  | too_few(color: Color, found: Int, needed: Int)
+  | impure(color: Color, found: Int, needed: Int)
+
+pub fn Order.shortfall(self, beads: [Bead]) -> Shortfall? {
+  claim (result is none) == @is_met_by(beads)
+
+  found = bead.count_color(beads, @color)
+  if found < @count { return :too_few(@color, found, @count) }
+  purity = bead.purity(beads, @color)
+  if purity < @purity { :impure(@color, purity, @purity) } else { none }
+}
+
+// The open orders, by number.
+pub type Board { pub readonly orders: Map<Int, Order> = Map(), pub readonly next_number: Int = 1 }
+  claim every number, _ in @orders { number < @next_number }
+
+pub fn Board.new() -> Board { Board {} }
+
+// Posts an order if there's room for one, and returns its number. Open orders differ in color.
+pub fn Board.post(edit self, now: Int, edit rng: Rng) -> Int? {
+  // A number that has been closed never opens again.
+  claim @next_number >= old @next_number
+  claim every number, _ in @orders { (old @orders).has(number) or number >= old @next_number }
+
+  if @orders.size >= open_order_count { return none }
+  free_colors = Color.all.filter(color => not @orders.any((_, order) => order.color == color))
+  number = @next_number
+  @orders[number] = Order {
+    maker: makers[rng.below(makers.size)],
+    color: free_colors[rng.below(free_colors.size)],
+    count: 10 * rng.between(3, 9),
+    purity: purities[rng.below(purities.size)],
+    due: now + shakes_per_order + rng.below(shakes_per_order / 2),
+  }
+
+  @next_number += 1
+  number
+}
+
+pub fn Board.close(edit self, number: Int) { @orders.retain((other, _) => other != number) }
+
+// Takes down the orders whose time is up, and returns their numbers.
+pub fn Board.expire(edit self, now: Int) -> List<Int> {
+  expired = @orders.keys().filter(number => @orders[number].due <= now)
+  @orders.retain((_, order) => order.due > now)
+  expired
+}
