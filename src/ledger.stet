@@ -4,12 +4,13 @@ import ./bead { Bead }
 
 pub type Ledger {
   pub readonly poured: Int = 0,
+  pub readonly sold: Int = 0,
   pub readonly scrapped: Int = 0,
   pub readonly arrived: ProofOnly<List<Bead>> = proof_only([]),
   pub readonly departed: ProofOnly<List<Bead>> = proof_only([]),
 }
   claim @arrived.size == @poured
-  claim @departed.size == @scrapped
+  claim @departed.size == @sold + @scrapped
 
 pub fn Ledger.new() -> Ledger { Ledger {} }
 
@@ -21,4 +22,9 @@ pub fn Ledger.note_poured(edit self, bead: Bead) {
 pub fn Ledger.note_scrapped(edit self, bead: Bead) {
   @scrapped += 1
   @departed = proof_only(@departed + [bead])
+}
+
+pub fn Ledger.note_sold(edit self, beads: [Bead]) {
+  @sold += beads.size
+  @departed = proof_only(@departed + beads)
 }

@@ -4,6 +4,7 @@ import ./bead { Bead }
 import ./device { Device, Luck, Outlet, hole_count, kind_name }
 import ./ledger { Ledger }
 import ./name { Name }
+import ./order { Order }
 
 pub const hopper = "hopper"
 pub const max_parts = 32
@@ -35,6 +36,7 @@ pub type Refusal =
   | not_adjustable(name: Text)
   | no_holes(name: Text)
   | same_part
+  | not_a_bin(name: Text)
 
 pub type Machine { pub readonly parts: Map<Text, Part>, pub readonly ledger: Ledger = Ledger() }
   // No bead is duplicated or lost: each one that came in is in one part, or has left, once.
@@ -44,7 +46,9 @@ pub type Machine { pub readonly parts: Map<Text, Part>, pub readonly ledger: Led
   }
 
   // So the numbers that players are shown add up.
-  claim @parts.values().sum(part => part.backlog.size + part.plugs.size) + @ledger.scrapped
+  claim @parts.values().sum(part => part.backlog.size + part.plugs.size)
+      + @ledger.sold
+      + @ledger.scrapped
     == @ledger.poured
 
 pub fn Machine.new() -> Machine {
@@ -211,4 +215,12 @@ pub fn Machine.remove(edit self, name: Str) -> Salvage fails Refusal {
 
 fn Machine.disconnect(edit self, name: Str, receiver: Str) {
   @parts[name].links.retain((_, target) => target != :part(receiver))
+}
+
+// Hands all of a part's backlog to the maker who placed the order.
+pub fn Machine.sell(edit self, name: Str, order: Order) {
+  proved require @parts.has(name) and order.is_met_by(@parts[name].backlog)
+
+  beads = @parts[name].backlog.take()
+  @ledger.note_sold(beads)
 }

@@ -105,6 +105,55 @@ test "when players tip the same bin at once, only one of them gets its beads" wi
   })
 }
 
+// With this seed, order 1 is for 50 red at 85%, and the red beads are the thickest.
+fn sort_out_reds(player: Str, bin: Str) {
+  _ = send(player, "build bin {bin}\nbuild slot thin 3.1\nconnect thin through scrap\n")
+  _ = send(player, "connect thin over {bin}\nconnect hopper thin\n")
+  wait(60s)
+}
+
+test "an order is refused until the beads meet it, and is then paid once" with scenarios {
+  with_server(() => {
+    join("ann")
+    expect send("ann", "orders\n").contains("1: Bozena wants 50 red at 85% purity, for 225 coins")
+    expect send("ann", "fill 1 hopper\n") == "Orders are filled from bins, and hopper isn't one.\n"
+    expect send("ann", "build bin reds\nfill 1 reds\n")
+      .ends_with("has 0 red, and the order needs 50.\n")
+    sort_out_reds("ann", "reds")
+    expect send("ann", "fill 1 reds\n")
+      == "You filled order 1 from reds. Bozena paid 225 coins, and the till has 225.\n"
+    wait(60s)
+    expect send("ann", "").starts_with("* New order 4: ")
+    expect send("ann", "fill 1 reds\n") == "Order 1 isn't open.\n"
+  })
+}
+
+test "enough beads of the right color don't fill an order if they're mixed with others"
+    with scenarios {
+  with_server(() => {
+    join("ann")
+    sort_out_reds("ann", "reds")
+    _ = send("ann", "connect thin through reds\n")
+    wait(5s)
+    expect send("ann", "fill 1 reds\n").ends_with("% red, and the order needs 85%.\n")
+  })
+}
+
+test "when players fill one order at once, only one bin is taken" with scenarios {
+  with_server(() => {
+    for i in 0..2 {
+      join("p{i}")
+      sort_out_reds("p{i}", "bin{i}")
+    }
+
+    replies = simulate(only: [], () => tasks.map_index(2, i => send("p{i}", "fill 1 bin{i}\n")))
+    expect replies.count(reply => reply.contains("You filled order 1")) == 1
+    expect replies.count(reply => reply.contains("Order 1 isn't open.")) == 1
+    overview = send("p0", "look\n")
+    expect overview.contains("The till has 225 coins.") and overview.count("% red") >= 1
+  })
+}
+
 test "a mistake doesn't end the visit, and quit does" with scenarios {
   with_server(() => {
     join("ann")

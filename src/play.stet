@@ -1,14 +1,15 @@
 // Carries out a player's command, and words the answer.
-import ./command { Action, Misread, Question }
+import ./command { Action, Question }
 import ./device { kind_name }
 import ./help
 import ./machine { Refusal, max_parts }
+import ./order { Shortfall }
 import ./study
 import ./view { device_text, target_text }
 import ./workshop { Workshop }
 
 // Returns what was done, in words that follow "You" or the player's name.
-pub fn act(edit workshop: Workshop, action: Action) -> Text fails Refusal | Misread {
+pub fn act(edit workshop: Workshop, action: Action) -> Text {
   match action {
     :build(name, device) => {
       workshop.machine.build(name, device)
@@ -33,6 +34,10 @@ pub fn act(edit workshop: Workshop, action: Action) -> Text fails Refusal | Misr
     :remove(name) => {
       salvage = workshop.machine.remove(name)
       "removed {name}, sending {beads(salvage.returned)} to the hopper and {salvage.scrapped} to the scrap."
+    }
+    :fill(number, name) => {
+      order = workshop.fill(number, name)
+      "filled order {number} from {name}. {order.maker} paid {order.pay()} coins, and the till has {workshop.coins}."
     }
   }
 }
@@ -64,5 +69,13 @@ pub fn refusal_text(refusal: Refusal) -> Text {
     :not_adjustable(name) => "{name} can't be set that way."
     :no_holes(name) => "{name} has no holes to plug."
     :same_part => "You can't tip a part into itself."
+    :not_a_bin(name) => "Orders are filled from bins, and {name} isn't one."
+  }
+}
+
+pub fn shortfall_text(shortfall: Shortfall) -> Text {
+  match shortfall {
+    :too_few(color, found, needed) => "That bin has {found} {color}, and the order needs {needed}."
+    :impure(color, found, needed) => "That bin is {found}% {color}, and the order needs {needed}%."
   }
 }

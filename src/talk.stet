@@ -6,8 +6,10 @@ import server/listener { Connection }
 import ./command { Misread }
 import ./machine { Refusal }
 import ./name { Name }
+import ./order { Shortfall }
 import ./play
 import ./room { Shared, news_added }
+import ./workshop { NoSuchOrder }
 
 const max_line_size = 400
 
@@ -39,6 +41,8 @@ pub fn handle_connection(edit connection: Connection) {
       match e {
         Misread(misread) => Reply.text(misread.advice)
         Refusal(refusal) => Reply.text(play.refusal_text(refusal))
+        Shortfall(shortfall) => Reply.text(play.shortfall_text(shortfall))
+        NoSuchOrder(missing) => Reply.text("Order {missing.number} isn't open.")
       }
     }
 
@@ -52,7 +56,7 @@ pub fn handle_connection(edit connection: Connection) {
 
 type Reply = text(Text) | in_the_news | goodbye
 
-fn respond(player: Str, line: Str) -> Reply fails Misread | Refusal {
+fn respond(player: Str, line: Str) -> Reply {
   match command.parse(line) {
     :act(action) =>
       :text(shared_state.change(Shared, (room, tx) => room.act(edit tx, player, action)))

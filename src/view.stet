@@ -12,7 +12,9 @@ const gauge_width = 10
 pub fn overview(workshop: Workshop) -> Text {
   machine = workshop.machine
   shakes_left = workshop.shakes_to_next_delivery().with_noun("shake", "shakes")
-  var lines: List<Text> = ["Delivery {workshop.delivery_number()} pours for {shakes_left} more."]
+  var lines: List<Text> = [
+    "Delivery {workshop.delivery_number()} pours for {shakes_left} more. The till has {workshop.coins} coins.",
+  ]
   name_width = machine.parts.keys().map(name => name.size).max() else panic("there's a hopper")
   for name, part in machine.parts {
     lines.push(
@@ -22,7 +24,9 @@ pub fn overview(workshop: Workshop) -> Text {
 
   held = machine.parts.values().sum(part => part.load())
   ledger = machine.ledger
-  lines.push("{ledger.poured} poured = {held} in the works + {ledger.scrapped} scrapped")
+  lines.push(
+    "{ledger.poured} poured = {held} in the works + {ledger.sold} sold + {ledger.scrapped} scrapped"
+  )
   lines.join("\n")
 }
 

@@ -6,11 +6,11 @@ test "the overview shows each part's load, where it leads, and what's in the way
   workshop.machine.connect("mesh", :over, :scrap)
   expect workshop.machine.tip("hopper", :part("mesh")) == 40
   expect overview(workshop) == """
-    Delivery 1 pours for 600 shakes more.
+    Delivery 1 pours for 600 shakes more. The till has 0 coins.
       hopper hopper     [###.......]  60/200  out > mesh (FULL)
       mesh   sieve 3.5  [##########]   40/40  through > NOWHERE, over > scrap
       jar    bin        [..........]   0/200  empty
-    100 poured = 100 in the works + 0 scrapped
+    100 poured = 100 in the works + 0 sold + 0 scrapped
     """
 }
 

@@ -2,8 +2,8 @@
 import random { Rng }
 import ./delivery { Delivery }
 import ./device { hole_count }
-import ./machine { Machine }
-import ./order { Board, Order }
+import ./machine { Machine, Refusal }
+import ./order { Board, Order, Shortfall }
 
 const first_load = 100  // So there's something to study at once.
 const beads_per_shake = 6
@@ -13,6 +13,7 @@ const spill_quiet_shakes = 30  // A spill is only news after this long without o
 pub type Workshop {
   pub machine: Machine = Machine(),
   pub readonly now: Int = 0,
+  pub readonly coins: Int = 0,
   pub readonly board: Board = Board(),
   delivery: Delivery,
   last_spill: Int? = none,
@@ -86,4 +87,36 @@ fn Workshop.warnings(self) -> List<Event> {
   }
 
   warnings
+}
+
+pub data NoSuchOrder { number: Int }
+
+// Fills an order with everything in a bin, since nobody can pick the right color out of it.
+pub fn Workshop.fill(edit self, number: Int, name: Str) -> Order
+    fails NoSuchOrder | Refusal | Shortfall {
+  // It works exactly when the order is open, and the beads in the bin meet it.
+  claim succeeds
+    == ((old @board).orders.get(number) is some(order)
+      and (old @machine).parts.get(name) is some(bin)
+      and bin.device is :bin
+      and order.is_met_by(bin.backlog))
+
+  // Those very beads leave, and the order is paid and closed.
+  claim if succeeds {
+    @machine.ledger.departed == (old @machine).ledger.departed + (old @machine).parts[name].backlog
+      and @machine.parts[name].backlog.is_empty()
+      and @coins == old @coins + (old @board).orders[number].pay()
+      and not @board.orders.has(number)
+  }
+
+  claim if fails { identical(self, old self) }
+
+  order = copy (@board.orders.get(number) else fail NoSuchOrder { number })
+  bin = @machine.part(name)
+  if bin.device is not :bin { fail Refusal.not_a_bin(name) }
+  if order.shortfall(bin.backlog) is some(shortfall) { fail shortfall }
+  @machine.sell(name, order)
+  @board.close(number)
+  @coins += order.pay()
+  order
 }
