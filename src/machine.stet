@@ -1,7 +1,7 @@
 // The parts, their connections and the beads in them. Only this module can move a bead.
 import random { Rng }
 import ./bead { Bead }
-import ./device { Device, Luck, Outlet, hole_count, kind_name }
+import ./device { Device, Luck, Outlet, admits, hole_count, kind_name }
 import ./ledger { Ledger }
 import ./name { Name }
 import ./order { Order }
@@ -50,6 +50,11 @@ pub type Machine { pub readonly parts: Map<Text, Part>, pub readonly ledger: Led
       + @ledger.sold
       + @ledger.scrapped
     == @ledger.poured
+
+  // No part holds more than it has room for.
+  claim every _, part in @parts {
+    part.backlog.size + part.plugs.size <= part.device.capacity()
+  }
 
 pub fn Machine.new() -> Machine {
   var parts = Map<Text, Part>()
@@ -113,12 +118,39 @@ pub fn Machine.pour(edit self, bead: Bead) {
   }
 }
 
+spec fn Machine.leads_to_scrap(self) -> Bool {
+  any _, part in @parts {
+    any _, target in part.links { target is :scrap }
+  }
+}
+
+// Whether every part is still connected as it was, and still has the plugs that it had.
+spec fn Machine.keeps_links_and_plugs_of(self, before: Machine) -> Bool {
+  every name: Text {
+    @parts.has(name) == before.parts.has(name)
+      and if @parts.has(name) {
+        identical(@parts[name].links, before.parts[name].links)
+          and before.parts[name].plugs.is_prefix_of(@parts[name].plugs)
+      }
+  }
+}
+
 // Runs every part for a moment. A bead moves one step at most, so a loop can't run forever.
 pub fn Machine.shake(edit self, edit rng: Rng) {
+  // Shaking frees no plug, and throws no bead away unless a player led an outlet to the scrap.
+  claim @keeps_links_and_plugs_of(old self)
+  claim (old self).leads_to_scrap() or identical(@ledger, old @ledger)
+
   turns =
     @parts.map((name, part) => (name, min(part.backlog.size, part.device.pace(part.plugs.size))))
   for (name, bead_count) in turns {
+    invariant @keeps_links_and_plugs_of(old self)
+    invariant (old self).leads_to_scrap() or identical(@ledger, old @ledger)
+
     for _ in 0..bead_count {
+      invariant @keeps_links_and_plugs_of(old self)
+      invariant (old self).leads_to_scrap() or identical(@ledger, old @ledger)
+
       luck = Luck { hole: rng.below(hole_count), sticks: rng.below(3) == 0 }
       if not @advance(name, luck) { break }
     }
@@ -128,6 +160,16 @@ pub fn Machine.shake(edit self, edit rng: Rng) {
 // Sends a part's first bead on its way. Returns false if it has nowhere to go, and then it holds up
 // the beads behind it.
 fn Machine.advance(edit self, name: Str, luck: Luck) -> Bool {
+  // A bead that doesn't fit a sieve or a slot reaches no other part, unless `over` leads there.
+  spec sorter = (old @parts)[name]
+  claim if sorter.device.has_holes() and not admits(sorter.device, sorter.backlog[0]) {
+    every other, before in old @parts {
+      other == name
+        or sorter.links.get(:over) == :part(other)
+        or @parts[other].backlog == before.backlog
+    }
+  }
+
   part = @parts[name]
   match part.device.fate(part.backlog[0], part.plugs.size, luck) {
     :leaves(outlet) => {

@@ -36,13 +36,17 @@ pub fn Order.shortfall(self, beads: [Bead]) -> Shortfall? {
 pub type Board { pub readonly orders: Map<Int, Order> = Map(), pub readonly next_number: Int = 1 }
   claim every number, _ in @orders { number < @next_number }
 
+// Whether each open order was already open, or has a number that had never been used.
+pub spec fn Board.reopens_nothing_since(self, before: Board) -> Bool {
+  @next_number >= before.next_number
+    and every number, _ in @orders { before.orders.has(number) or number >= before.next_number }
+}
+
 pub fn Board.new() -> Board { Board {} }
 
 // Posts an order if there's room for one, and returns its number. Open orders differ in color.
 pub fn Board.post(edit self, now: Int, edit rng: Rng) -> Int? {
-  // A number that has been closed never opens again.
-  claim @next_number >= old @next_number
-  claim every number, _ in @orders { (old @orders).has(number) or number >= old @next_number }
+  claim @reopens_nothing_since(old self)
 
   if @orders.size >= open_order_count { return none }
   free_colors = Color.all.filter(color => not @orders.any((_, order) => order.color == color))

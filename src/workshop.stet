@@ -45,6 +45,9 @@ pub fn Workshop.shakes_to_next_delivery(self) -> Int {
 
 // Lets one shake pass. Fresh beads are poured last, so returned leftovers can crowd them out.
 pub fn Workshop.tick(edit self) -> List<Event> {
+  // Time pays nobody, and reopens no order.
+  claim @coins == old @coins and @board.reopens_nothing_since(old @board)
+
   @now += 1
   before = @warnings()
   @machine.shake(edit @rng)
@@ -64,8 +67,12 @@ pub fn Workshop.tick(edit self) -> List<Event> {
 }
 
 fn Workshop.renew_orders(edit self) -> List<Event> {
+  claim @coins == old @coins and @board.reopens_nothing_since(old @board)
+
   var events = @board.expire(@now).map(number => Event.order_expired(number))
   while @board.post(@now, edit @rng) is some(number) {
+    invariant @board.reopens_nothing_since(old @board)
+
     events.push(:order_posted(number, @board.orders[number]))
   }
 
