@@ -1,0 +1,150 @@
+import ./bead { Bead, Color, Tenths }
+import ./device { Device, Luck, Outlet }
+import ./machine { Target }
+import ./name { Name }
+import ./study { Measure }
+
+// There are few names, so that steps often meet at the same part.
+type Spot = hopper | a | b | c | d
+
+type Step =
+  | build(Spot, Device)
+  | connect(Spot, outlet: Bool, Spot?)
+  | set(Spot, Tenths)
+  | knock(Spot)
+  | tip(Spot, Spot?)
+  | remove(Spot)
+  | fill(number: u8, Spot)
+  | wait(shakes: u8)
+
+fn target_at(spot: Spot?) -> Target {
+  if spot is some(part) { :part(part.name) } else { :scrap }
+}
+
+fn take_step(edit workshop: Workshop, step: Step) {
+  action: Action = match step {
+    :build(spot, device) => :build(Name(spot.name), if device is :hopper { :chute } else { device })
+    :connect(spot, is_first, target) => {
+      outlets = workshop.machine.parts.get(spot.name)?.device.outlets() else []
+      outlet = (if is_first { outlets.first() } else { outlets.last() }) else :out
+      :connect(spot.name, outlet, target_at(target))
+    }
+    :set(spot, size) => :set(spot.name, "{size / 10}")
+    :knock(spot) => :knock(spot.name)
+    :tip(spot, target) => :tip(spot.name, target_at(target))
+    :remove(spot) => :remove(spot.name)
+    :fill(number, spot) => :fill(number, spot.name)
+    :wait(shakes) => {
+      for _ in 0..shakes % 32 { _ = workshop.tick() }
+      return
+    }
+  }
+
+  before = copy workshop.machine.parts
+  _ = act(edit workshop, action) catch _ {
+    expect workshop.machine.parts == before
+    return
+  }
+}
+
+// A small mesh whose leftovers go around a loop.
+const opening: List<Step> = [
+  :build(:a, :sieve(28)),
+  :build(:b, :chute),
+  :build(:c, :bin),
+  :connect(:hopper, true, :a),
+  :connect(:a, true, :c),
+  :connect(:a, false, :b),
+  :connect(:b, true, :hopper),
+]
+
+test "whatever players do, the beads add up and every part can be shown" (
+  steps: List<Step>,
+  measure: Measure,
+) {
+  var workshop = Workshop(1)
+  for step in opening + steps + [:wait(5)] {
+    take_step(edit workshop, step)
+    machine = workshop.machine
+    held = machine.parts.values().sum(part => part.load())
+    expect held + machine.ledger.sold + machine.ledger.scrapped == 100 + 6 * workshop.now
+    for _, part in machine.parts {
+      expect part.links.all((_, target) => target is not :part(name) or machine.parts.has(name))
+    }
+  }
+
+  expect answer(workshop, :look).lines().size == workshop.machine.parts.size + 2
+  for name in workshop.machine.parts.keys() {
+    for question in [Question.inspect(name), :sample(name), :chart(name, measure)] {
+      expect not answer(workshop, question).is_empty()
+    }
+  }
+}
+
+// One stage of a line: its device, and the outlet that the wanted beads take.
+data Cut { device: Device, keep: Outlet }
+
+fn Cut.keeps(self, one: Bead) -> Bool {
+  @device.fate(one, 0, Luck { hole: 0, sticks: false }) == :leaves(@keep)
+}
+
+fn best_cut(beads: [Bead], color: Color) -> Cut {
+  var cuts = List<Cut>()
+  for n in 10..=100 {
+    for device in [Device.sieve(n), :slot(n), :ramp(n)] {
+      for keep in device.outlets() { cuts.push(Cut { device, keep }) }
+    }
+  }
+
+  cuts.max_by(cut => beads.sum(one => if not cut.keeps(one) {
+    0
+  } else if one.color == color {
+    3
+  } else {
+    -1
+  })) else panic("there are cuts")
+}
+
+// Plays as a person would: it studies the hopper, builds a line of three stages and keeps it clear.
+fn fills_in_time(edit workshop: Workshop, number: Int) -> Bool {
+  color = workshop.board.orders[number].color
+  var beads = copy workshop.machine.parts["hopper"].backlog
+  var source: Text = "hopper", outlet = Outlet.out
+  stages: List<Name> = ["first", "second", "third"]
+  for stage in stages {
+    cut = best_cut(beads, color)
+    beads.retain(one => cut.keeps(one))
+    _ = act(edit workshop, :build(stage, cut.device))
+    for each_outlet in cut.device.outlets() {
+      _ = act(edit workshop, :connect(stage, each_outlet, :scrap))
+    }
+
+    _ = act(edit workshop, :connect(source, outlet, :part(stage)))
+    source = stage
+    outlet = cut.keep
+  }
+
+  _ = act(edit workshop, :build("jar", :bin))
+  _ = act(edit workshop, :connect(source, outlet, :part("jar")))
+  while workshop.board.orders.has(number) {
+    for _ in 0..15 { _ = workshop.tick() }
+    for stage in stages {
+      if workshop.machine.parts[stage].device.has_holes() { _ = act(edit workshop, :knock(stage)) }
+    }
+
+    _ = act(edit workshop, :fill(number, "jar")) catch _ { continue }
+    return true
+  }
+
+  false
+}
+
+test "a simple line fills most orders in time" {
+  var filled = 0
+  for seed in 0..50 {
+    var workshop = Workshop(u64(seed))
+    if fills_in_time(edit workshop, 1) { filled += 1 }
+  }
+
+  expect filled >= 45
+}
