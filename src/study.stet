@@ -66,7 +66,9 @@ pub fn chart(beads: [Bead], measure: Measure) -> Text {
       color => color.name[..1].upper_ascii().repeat(bead.count_color(here, color))
     )
     low = row * measure.step
-    range = "{measure.label(low)}-{measure.label(low + measure.step - 1)}"
+    high = low + measure.step - 1
+    is_ball = measure is :roundness and low == 100  // Nothing is rounder.
+    range = if is_ball { "100" } else { "{measure.label(low)}-{measure.label(high)}" }
     lines.push("{range.pad_start(11)} |{bar.join("")}")
   }
 

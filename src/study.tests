@@ -27,6 +27,11 @@ test "a chart shows the gaps between shapes" {
   expect chart([], :width) == "There's nothing to chart."
 }
 
+test "a chart of roundness stops at 100" {
+  ball = Bead { length: 30, width: 30, thickness: 30, color: :green }
+  expect chart([ball], :roundness).lines()[1] == "        100 |G"
+}
+
 test "a chart has a letter for each of the newest beads" (pile: List<Bead>, measure: Measure) {
   bars = chart(pile, measure).lines().filter_map(line => line.cut('|').1)
   expect bars.sum(bar => bar.size) == min(pile.size, chart_size)
