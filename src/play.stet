@@ -48,9 +48,17 @@ pub fn answer(workshop: Workshop, question: Question) -> Text fails Refusal {
     :look => view.overview(workshop)
     :orders => view.orders(workshop)
     :inspect(name) => view.inspection(workshop.machine, name)
-    :sample(name) => study.sample(workshop.machine.part(name).backlog)
-    :chart(name, measure) => study.chart(workshop.machine.part(name).backlog, measure)
+    :sample(name) =>
+      study.sample(workshop.machine.part(name).backlog) + stale_warning(workshop, name)
+    :chart(name, measure) =>
+      study.chart(workshop.machine.part(name).backlog, measure) + stale_warning(workshop, name)
   }
+}
+
+// Old beads would teach a player the wrong shapes.
+fn stale_warning(workshop: Workshop, name: Str) -> Text fails Refusal {
+  if not workshop.includes_stale(workshop.machine.part(name).backlog) { return "" }
+  "\nIt holds beads from an earlier delivery. To clear them out: tip {name} scrap"
 }
 
 fn beads(count: Int) -> Text { count.with_noun("bead", "beads") }

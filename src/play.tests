@@ -81,6 +81,19 @@ test "whatever players do, the beads add up and every part can be shown" (
   }
 }
 
+test "a newcomer is warned that an idle hopper holds an earlier delivery" {
+  var workshop = Workshop(1)
+  question = each(Question.chart("hopper", :width), Question.sample("hopper"))
+  for _ in 0..599 { _ = workshop.tick() }
+  expect not answer(workshop, question).contains("earlier delivery")
+  _ = workshop.tick()
+  expect answer(workshop, question)
+    .ends_with("earlier delivery. To clear them out: tip hopper scrap")
+  _ = act(edit workshop, :tip("hopper", :scrap))
+  for _ in 0..50 { _ = workshop.tick() }
+  expect not answer(workshop, question).contains("earlier delivery")
+}
+
 // One stage of a line: its device, and the outlet that the wanted beads take.
 data Cut { device: Device, keep: Outlet }
 

@@ -1,5 +1,6 @@
 // The whole game, and what happens in it as time passes. Time is counted in shakes.
 import random { Rng }
+import ./bead { Bead }
 import ./delivery { Delivery }
 import ./device { hole_count }
 import ./machine { Machine, Refusal }
@@ -16,6 +17,7 @@ pub type Workshop {
   pub readonly coins: Int = 0,
   pub readonly board: Board = Board(),
   delivery: Delivery,
+  fresh_count: Int = 0,  // how many of this delivery's beads have got into the hopper
   last_spill: Int? = none,
   rng: Rng,
 }
@@ -54,6 +56,7 @@ pub fn Workshop.tick(edit self) -> List<Event> {
   var events = @warnings().filter(warning => not before.has(warning))
   if @now % shakes_per_delivery == 0 {
     @delivery = Delivery(edit @rng)
+    @fresh_count = 0
     events.push(:new_delivery(@delivery_number()))
   }
 
@@ -83,8 +86,13 @@ fn Workshop.renew_orders(edit self) -> List<Event> {
 fn Workshop.pour(edit self, bead_count: Int) -> Int {
   scrapped = @machine.ledger.scrapped
   for _ in 0..bead_count { @machine.pour(@delivery.next_bead(edit @rng)) }
-  @machine.ledger.scrapped - scrapped
+  spilled = @machine.ledger.scrapped - scrapped
+  @fresh_count += bead_count - spilled
+  spilled
 }
+
+// Whether some of these have to be from an earlier delivery, as in a hopper that was left full.
+pub fn Workshop.includes_stale(self, beads: [Bead]) -> Bool { beads.size > @fresh_count }
 
 fn Workshop.warnings(self) -> List<Event> {
   var warnings = List<Event>()
