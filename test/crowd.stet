@@ -1,0 +1,70 @@
+// Runs the built server at its largest: a full floor of full parts, and a full house of players.
+import exec
+import net
+import settings
+import tasks
+import server/listener { Connection }
+
+const player_count = 200
+const bin_count = 29  // With the hopper, a sieve and a chute, that's the most parts allowed.
+
+// Reads lines until one contains `wanted`, and returns it.
+fn await_line(edit player: Connection, wanted: Str) -> Text {
+  loop {
+    line = player.read_line(1000).utf8_lossy()
+    if line.contains(wanted) { return line }
+  }
+}
+
+fn ask(edit player: Connection, line: Str, wanted: Str) -> Text {
+  player.send("{line}\n")
+  await_line(edit player, wanted)
+}
+
+// Returns how many beads are in the works, once it has checked that all of them add up.
+fn audit(edit player: Connection) -> Int {
+  line = ask(edit player, "look", " poured = ")
+  [poured, held, sold, scrapped] =
+    line.words().filter_map(word => word.to_int()) else panic("no totals")
+  if poured != held + sold + scrapped { panic("the beads don't add up") }
+  held
+}
+
+fn fill_the_floor(edit builder: Connection) {
+  for n in 0..bin_count {
+    _ = ask(edit builder, "build bin b{n}", "You built")
+    _ = ask(edit builder, "connect hopper b{n}", "You connected")
+    _ = await_line(edit builder, "The bin b{n} is full.")
+  }
+
+  _ = ask(edit builder, "build sieve mesh 3", "You built")
+  _ = ask(edit builder, "build chute back", "You built")
+  _ = ask(edit builder, "build bin extra", "only has room for 32 parts")
+  for link in ["hopper mesh", "mesh through back", "mesh over back", "back hopper"] {
+    _ = ask(edit builder, "connect {link}", "You connected")
+  }
+}
+
+fn main() {
+  program = Env.get("PROGRAM") else panic("PROGRAM isn't set")
+  port = settings.port("PORT") else panic("PORT isn't set")
+  command = exec.any_program(program, ["--listen", "127.0.0.1:{port}", "--shake-ms", "2"])
+  :started(server) = exec.start(command, exec.Start { output: :pipe, error: :inherit })
+    else panic("the server didn't start")
+  if Exec.stream(server, :output)?.next() is none { panic("the server didn't start") }
+
+  sockets = List.filled_by(player_count, _ => net.connect("127.0.0.1", port))
+  var players = sockets.map(socket => listener.wrap_outgoing(socket.id(), 30s))
+  for n, edit player in players { _ = ask(edit player, "p{n}", "Hello, p{n}.") }
+  fill_the_floor(edit players[0])
+
+  tasks.each(edit players, (n, player) => {
+    for _ in 0..3 {
+      _ = ask(edit player, "knock mesh", "You knocked")
+      _ = ask(edit player, "chart b{n % bin_count} length", "The length of the newest 100")
+      if audit(edit player) < bin_count * 200 { panic("beads are missing") }
+    }
+  })
+
+  if exec.stop(server, :term, 10s) is not :exited(0) { panic("the server didn't stop cleanly") }
+}
