@@ -13,3 +13,19 @@
 4. No part sorts by color.
 5. A bead that plugs a hole stays there until someone knocks it loose.
 6. Nothing that one player types, or fails to read, stops the works for the others.
+
+## Other rules
+- A delivery lasts 600 shakes, and has five shapes, each with its own color about 94% of the time. Beads from the last one stay where they are, and `chart` and `sample` warn when a part has to be holding some.
+- The works run whether or not anyone is there, and start with 100 beads in the hopper.
+- A bead moves one step in a shake at most. If its outlet leads nowhere, or to a full part, it waits and holds up those behind it.
+- Returned beads get into the hopper before fresh ones do.
+- A sieve or a slot has 12 holes. A bead lands on one at random, and rides `over` if that's plugged, even if it would have fit.
+- A bead that's 0.1 or 0.2 mm too big plugs an open hole one time in three. `knock` and `set` put the plugs at the end of the backlog, and `tip` leaves them.
+- `tip` moves the oldest beads first, as many as fit, and may carry them uphill.
+- `remove` sends a part's beads to the hopper, and to the scrap once that's full. Outlets that led to it then lead nowhere.
+- Three orders of different colors are open. Each lasts 300 to 449 shakes, and is replaced by the next shake once it's filled or has expired. It pays count × (purity − 40) / 10 coins into a common till, however many extra beads were in the bin. Coins are only a score.
+- Purity is shown rounded down.
+- Anyone may change any part. Everyone else hears of each change, but not of a refusal.
+- Commands and names ignore case. A player's name is free again once they leave.
+- There's room for 32 parts, counting the hopper, and 200 players. A line of over 400 bytes ends its connection, and so does 5 minutes' silence partway through a line, or a minute's before giving a name.
+- A player who falls more than 256 lines behind the news skips ahead, and is told how many they missed. One who reads nothing for a minute while output is waiting is disconnected.
