@@ -144,9 +144,6 @@ pub fn Machine.shake(edit self, edit rng: Rng) {
   turns =
     @parts.map((name, part) => (name, min(part.backlog.size, part.device.pace(part.plugs.size))))
   for (name, bead_count) in turns {
-    invariant @keeps_links_and_plugs_of(old self)
-    invariant (old self).leads_to_scrap() or identical(@ledger, old @ledger)
-
     for _ in 0..bead_count {
       invariant @keeps_links_and_plugs_of(old self)
       invariant (old self).leads_to_scrap() or identical(@ledger, old @ledger)

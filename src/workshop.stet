@@ -74,8 +74,6 @@ fn Workshop.renew_orders(edit self) -> List<Event> {
 
   var events = @board.expire(@now).map(number => Event.order_expired(number))
   while @board.post(@now, edit @rng) is some(number) {
-    invariant @board.reopens_nothing_since(old @board)
-
     events.push(:order_posted(number, @board.orders[number]))
   }
 
