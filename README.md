@@ -33,12 +33,12 @@ After a minute, `inspect reds` and `fill 1 reds`. Use `look` to see where beads 
 
 ## How sure it is
 Proved:
-- No bead is duplicated or lost, however the parts are connected. Each one that was poured is in one part, or has left once, by being sold or scrapped, and the counts of those add up. Shaking scraps nothing unless an outlet leads to the scrap. No part holds more than its capacity.
-- A sieve or a slot sends a bead `through` exactly when the bead fits with some face forward, and lands on an open hole. One that doesn't fit reaches no other part than the one that `over` leads to.
-- A bead's color makes no difference to which way a part sends it.
+- No bead is duplicated or lost, however the parts are connected. Each one that was poured is in one part, or has left once, by being sold or scrapped, and the counts of those add up. Apart from fresh beads that spill from a full hopper, shaking scraps nothing unless an outlet leads to the scrap. No part holds more than its capacity.
+- A sieve or a slot picks `through` for a bead exactly when the bead fits with some face forward, and lands on an open hole. One that doesn't fit reaches no other part than the one that `over` leads to.
+- A bead's color makes no difference to which outlet a part picks for it.
 - A bead that fits never plugs a hole, and shaking never frees a plug.
-- Filling an order works exactly when it's open and the bin's beads meet its count and purity. Those very beads leave, and the order is paid and closed. A refusal changes nothing, and the passing of time reopens no order.
+- Filling an order works exactly when it's open and the bin's beads meet its count and purity. Those very beads leave, and the order is paid and closed. A refused fill changes nothing, and the passing of time reopens no order.
 
-Only tested: reading commands, the text of replies and charts, ramps, which near fits stick, the rule that loops need chutes, where tipped beads go, deliveries, that most orders can be filled in time, players who act at once or stop reading, and a full house of 200.
+Only tested: reading commands, the text of replies and charts, ramps, which near fits stick, the rule that loops need chutes, that a bead arrives where its outlet or a tip leads, how much an order pays, deliveries, that most orders can be filled in time, players who act at once or stop reading, and a full house of 200.
 
 Checked at run time: indexes and arithmetic. A failure there would undo one command and end that player's connection, or skip one shake.
