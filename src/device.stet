@@ -40,6 +40,11 @@ pub fn Device.has_holes(self) -> Bool { self is :sieve(_) | :slot(_) }
 
 // Returns how many beads the part can hold, including those that plug its holes.
 pub fn Device.capacity(self) -> Int {
+  // These are the numbers in README.md's table.
+  claim if self is :hopper | :bin { result == 200 }
+  claim if self is :sieve(_) | :slot(_) | :ramp(_) { result == 40 }
+  claim if self is :chute { result == 100 }
+
   match self {
     :hopper | :bin => 200
     :chute => 100
@@ -49,6 +54,15 @@ pub fn Device.capacity(self) -> Int {
 
 // Returns how many beads the part can handle in one shake.
 pub fn Device.pace(self, plug_count: Int) -> Int {
+  // These are the numbers in README.md's table.
+  claim if self is :hopper { result == 10 }
+  claim if self is :sieve(_) | :slot(_) { result == 10 - plug_count / 2 }
+  claim if self is :ramp(_) | :chute { result == 4 }
+  claim if self is :bin { result == 0 }
+
+  // However badly a part is clogged, it keeps going, and it's never faster than the hopper.
+  claim if self is not :bin and 0 <= plug_count <= hole_count { 4 <= result <= 10 }
+
   match self {
     :hopper => 10
     :sieve(_) | :slot(_) => 10 - plug_count / 2
@@ -82,6 +96,26 @@ pub spec fn admits(device: Device, bead: Bead) -> Bool {
   }
 }
 
+// Whether the device has this outlet, and the bead has the shape for it.
+pub spec fn may_leave_by(device: Device, bead: Bead, outlet: Outlet) -> Bool {
+  match outlet {
+    :out => device is :hopper | :chute
+    :through => admits(device, bead)
+    :over => device is :sieve(_) | :slot(_)
+    :roll => device is :ramp(percent) and bead.thickness * 100 >= percent * bead.length
+    :slide => device is :ramp(percent) and bead.thickness * 100 < percent * bead.length
+  }
+}
+
+// Whether the bead is too big for the device's holes, by 0.2 mm at most.
+pub spec fn nearly_fits(device: Device, bead: Bead) -> Bool {
+  not admits(device, bead) and match device {
+    :sieve(side) => fits_somehow(bead, side + 2, side + 2)
+    :slot(gap) => fits_somehow(bead, gap + 2, max_tenths)
+    :hopper | :ramp(_) | :chute | :bin => false
+  }
+}
+
 // Decides what becomes of a bead. Holes are alike, so the plugged ones are counted as the first.
 pub fn Device.fate(self, bead: Bead, plug_count: Int, luck: Luck) -> Fate {
   // A bead goes through exactly when it fits, and lands on an open hole.
@@ -89,6 +123,13 @@ pub fn Device.fate(self, bead: Bead, plug_count: Int, luck: Luck) -> Fate {
 
   // A bead that fits never plugs a hole, and no hole is plugged twice.
   claim if result is :plugs { not admits(self, bead) and plug_count < hole_count }
+
+  // A bead plugs a hole exactly when it nearly fits, lands on an open one and sticks.
+  claim (result is :plugs) == (nearly_fits(self, bead) and luck.hole >= plug_count and luck.sticks)
+
+  // Only a bin keeps any other bead. The rest leave by an outlet that suits their shape.
+  claim (result is :stays) == (self is :bin)
+  claim if result is :leaves(outlet) { may_leave_by(self, bead, outlet) }
 
   match self {
     :hopper | :chute => :leaves(:out)

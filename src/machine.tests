@@ -64,6 +64,55 @@ test "beads are sorted, one step for each shake" {
   expect machine.parts["rest"].backlog == [large]
 }
 
+test "each kind of part holds and handles as many beads as README.md says" {
+  (device, capacity, pace) = each(
+    (Device.sieve(30), 40, 10),
+    (Device.slot(30), 40, 10),
+    (Device.ramp(50), 40, 4),
+    (Device.chute, 100, 4),
+    (Device.bin, 200, 0),
+  )
+  var machine = machine_with([("it", device)])
+  for outlet in device.outlets() { machine.connect("it", outlet, :scrap) }
+  bead = each(small, large)
+  for _ in 0..2 {
+    for _ in 0..150 { machine.pour(bead) }
+    _ = machine.tip(hopper, :part("it"))
+    _ = machine.tip(hopper, :scrap)
+  }
+
+  expect machine.parts["it"].load() == capacity
+  machine.run(1)
+  expect machine.parts["it"].load() == capacity - pace
+}
+
+test "the hopper holds 200 beads, and handles 10 a shake" {
+  var machine = Machine()
+  machine.connect(hopper, :out, :scrap)
+  for _ in 0..201 { machine.pour(small) }
+  expect machine.parts[hopper].load() == 200
+  machine.run(1)
+  expect machine.parts[hopper].load() == 190
+}
+
+test "a sieve or a slot handles one bead fewer for every two plugs" {
+  var machine = machine_with([("mesh", each(Device.sieve(30), Device.slot(30)))])
+  var rng = random.new(1)
+  machine.connect("mesh", :over, :scrap)
+  for plug_count, pace in [10, 10, 9, 9, 8, 8, 7, 7, 6, 6, 5, 5, 4] {
+    while machine.parts["mesh"].plugs.size < plug_count {
+      machine.pour(near_fit)
+      _ = machine.tip(hopper, :part("mesh"))
+      machine.shake(edit rng)
+    }
+
+    for _ in 0..20 { machine.pour(large) }
+    _ = machine.tip(hopper, :part("mesh"))
+    machine.shake(edit rng)
+    expect machine.tip("mesh", :scrap) == 20 - pace
+  }
+}
+
 test "a bead waits at an outlet that leads nowhere, and holds up the others" {
   var machine = machine_with([("mesh", :sieve(30))])
   machine.connect(hopper, :out, :part("mesh"))
