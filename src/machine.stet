@@ -1,7 +1,7 @@
 // The parts, their connections and the beads in them. Only this module can move a bead.
 import random { Rng }
 import ./bead { Bead }
-import ./device { Device, Luck, Outlet, admits, hole_count, kind_name }
+import ./device { Device, Luck, Outlet, admits, hole_count, kind_name, nearly_fits }
 import ./ledger { Ledger }
 import ./name { Name }
 import ./order { Order }
@@ -54,6 +54,17 @@ pub type Machine { pub readonly parts: Map<Text, Part>, pub readonly ledger: Led
   // No part holds more than it has room for.
   claim every _, part in @parts {
     part.backlog.size + part.plugs.size <= part.device.capacity()
+  }
+
+  // Only near fits plug holes, one to a hole.
+  claim every _, part in @parts {
+    part.plugs.size <= hole_count and every bead in part.plugs { nearly_fits(part.device, bead) }
+  }
+
+  // There's always a hopper, and no outlet leads to a part that's gone.
+  claim @parts.has(hopper) and @parts[hopper].device is :hopper
+  claim every _, part in @parts {
+    every _, target in part.links { target is not :part(name) or @parts.has(name) }
   }
 
 pub fn Machine.new() -> Machine {
@@ -247,8 +258,25 @@ pub fn Machine.remove(edit self, name: Str) -> Salvage fails Refusal {
   _ = @loosen_plugs(name)
   returned = @tip(name, :part(hopper))
   scrapped = @tip(name, :scrap)
+  names = @parts.keys()
+  for at, other in names {
+    invariant @parts.has(name) and @parts[name].backlog.is_empty() and @parts[name].plugs.is_empty()
+    invariant @parts.keys() == names
+    invariant every done in names[..at] {
+      every _, target in @parts[done].links { target != :part(name) }
+    }
+
+    @disconnect(other, name)
+  }
+
+  spec before = @parts
+  prove every other, part in before {
+    every _, target in part.links { target is not :part(to) or (to != name and before.has(to)) }
+  }
+
   @parts.retain((other, _) => other != name)
-  for other in @parts.keys() { @disconnect(other, name) }
+  prove every other: Text { @parts.has(other) == (other != name and before.has(other)) }
+  prove every other, part in @parts { before.has(other) and identical(part, before[other]) }
   Salvage { returned, scrapped }
 }
 
