@@ -1,4 +1,6 @@
 // The parts, their connections and the beads in them. Only this module can move a bead.
+part machine_terms
+
 import random { Rng }
 import ./bead { Bead }
 import ./device { Device, Luck, Outlet, admits, hole_count, kind_name, nearly_fits }
@@ -121,6 +123,11 @@ pub fn Machine.has_room(self, target: Target) -> Bool {
 pub fn Machine.pour(edit self, bead: Bead) {
   claim @ledger.arrived == old @ledger.arrived + [bead]
 
+  // Whatever its color, it spills exactly when the hopper is full.
+  spec before = (old @parts)[hopper]
+  claim @parts[hopper].backlog == before.backlog + (if before.is_full() { [] } else { [bead] })
+  claim @ledger.departed == old @ledger.departed + (if before.is_full() { [bead] } else { [] })
+
   @ledger.note_poured(bead)
   if @parts[hopper].is_full() {
     @ledger.note_scrapped(bead)
@@ -178,6 +185,17 @@ fn Machine.advance(edit self, name: Str, luck: Luck) -> Bool {
     }
   }
 
+  // The bead meets the fate that its part decides, and nothing else moves.
+  spec fate = sorter.device.fate(sorter.backlog[0], sorter.plugs.size, luck)
+  claim if fate is :plugs { result and @has_plugged(old self, name) }
+  claim if fate is :stays { not result }
+  claim if fate is :leaves(outlet) {
+    result == (sorter.links.get(outlet) is some(target) and (old self).has_room(target))
+      and if result { @has_moved(old self, name, 1, sorter.links[outlet]) }
+  }
+
+  claim result or identical(self, old self)
+
   part = @parts[name]
   match part.device.fate(part.backlog[0], part.plugs.size, luck) {
     :leaves(outlet) => {
@@ -196,6 +214,9 @@ fn Machine.advance(edit self, name: Str, luck: Luck) -> Bool {
 
 // Moves a part's first bead to the target. Returns false if there's no room for it there.
 fn Machine.move_first(edit self, name: Str, target: Target) -> Bool {
+  claim result == (old self).has_room(target)
+  claim if result { @has_moved(old self, name, 1, target) } else { identical(self, old self) }
+
   if not @has_room(target) { return false }
   bead = @parts[name].backlog.remove(0)
   match target {
@@ -234,6 +255,14 @@ pub fn Machine.tip(edit self, name: Str, target: Target) -> Int fails Refusal {
 
   claim if succeeds and target is :scrap { @parts[name].backlog.is_empty() }
 
+  // The oldest beads go, whatever their color, until there are none left or there's no room.
+  claim if succeeds {
+    @has_moved(old self, name, result, target)
+      and (@parts[name].backlog.is_empty() or not @has_room(target))
+  }
+
+  claim if fails { identical(self, old self) }
+
   bead_count = @part(name).backlog.size
   if target is :part(receiver) {
     _ = @part(receiver)
@@ -243,6 +272,7 @@ pub fn Machine.tip(edit self, name: Str, target: Target) -> Int fails Refusal {
   for moved in 0..bead_count {
     invariant @parts.has(name) and @parts[name].plugs == (old @parts)[name].plugs
     invariant @parts[name].backlog.size == bead_count - moved
+    invariant @has_moved(old self, name, moved, target)
 
     if not @move_first(name, target) { return moved }
   }
@@ -270,7 +300,7 @@ pub fn Machine.remove(edit self, name: Str) -> Salvage fails Refusal {
   }
 
   spec before = @parts
-  prove every other, part in before {
+  prove every _, part in before {
     every _, target in part.links { target is not :part(to) or (to != name and before.has(to)) }
   }
 
