@@ -3,7 +3,7 @@ part machine_terms
 
 import random { Rng }
 import ./bead { Bead }
-import ./device { Device, Luck, Outlet, admits, hole_count, kind_name, nearly_fits }
+import ./device { Device, Luck, Outlet, admits, hole_count, kind_name, may_leave_by, nearly_fits }
 import ./ledger { Ledger }
 import ./name { Name }
 import ./order { Order }
@@ -159,16 +159,70 @@ pub fn Machine.shake(edit self, edit rng: Rng) {
   claim @keeps_links_and_plugs_of(old self)
   claim (old self).leads_to_scrap() or identical(@ledger, old @ledger)
 
+  // A bead moves one step at most, and only by an outlet that it has the shape for. So one that
+  // doesn't fit never takes `through`, even if that leads to the scrap.
+  claim @is_one_step_from(old self)
+
+  // No part goes faster than its pace, and nothing is poured or sold.
+  claim every name, part in old @parts {
+    @parts[name].backlog.size >= part.backlog.size - part.front_size()
+  }
+
+  claim @has_layout_of(old self)
+  claim @ledger.arrived == old @ledger.arrived and @ledger.sold == old @ledger.sold
+
+  spec start = self
   turns =
     @parts.map((name, part) => (name, min(part.backlog.size, part.device.pace(part.plugs.size))))
-  for (name, bead_count) in turns {
-    for _ in 0..bead_count {
-      invariant @keeps_links_and_plugs_of(old self)
-      invariant (old self).leads_to_scrap() or identical(@ledger, old @ledger)
+  prove turns.size == start.parts.size
+  prove every i, turn in turns {
+    turn.0 == start.parts.key_at(i) and turn.1 == start.parts.value_at(i).front_size()
+  }
 
-      luck = Luck { hole: rng.below(hole_count), sticks: rng.below(3) == 0 }
-      if not @advance(name, luck) { break }
+  for at, (name, bead_count) in turns {
+    invariant @keeps_links_and_plugs_of(start) and @has_layout_of(start)
+    invariant start.leads_to_scrap() or identical(@ledger, start.ledger)
+    invariant @ledger.arrived == start.ledger.arrived and @ledger.sold == start.ledger.sold
+    invariant @is_one_step_from(start)
+    invariant every other, part in start.parts {
+      @parts[other].backlog.size >= part.backlog.size - part.front_size()
     }
+
+    invariant every i in at..turns.size {
+      start.parts[turns[i].0].backlog.is_prefix_of(@parts[turns[i].0].backlog)
+    }
+
+    prove every i in at + 1..turns.size { turns[i].0 != name }
+    spec before = self
+    @take_turn(name, bead_count, edit rng)
+    prove before.parts[name].backlog[..bead_count] == start.parts[name].backlog[..bead_count]
+    prove @has_only_gained_from(before, start.parts[name], bead_count)
+  }
+}
+
+// Sends a part's first `bead_count` beads on their way, until one of them is held up.
+fn Machine.take_turn(edit self, name: Str, bead_count: Int, edit rng: Rng) {
+  proved require @parts.has(name) and 0 <= bead_count <= @parts[name].backlog.size
+  spec start = old self
+  claim @keeps_links_and_plugs_of(start) and @has_layout_of(start)
+  claim start.leads_to_scrap() or identical(@ledger, start.ledger)
+  claim @ledger.arrived == start.ledger.arrived and @ledger.sold == start.ledger.sold
+  claim @has_only_gained_from(start, start.parts[name], bead_count)
+  claim @parts[name].backlog.size >= start.parts[name].backlog.size - bead_count
+  claim @keeps_backlogs_of(start, name)
+
+  for done in 0..bead_count {
+    invariant @keeps_links_and_plugs_of(start) and @has_layout_of(start)
+    invariant start.leads_to_scrap() or identical(@ledger, start.ledger)
+    invariant @ledger.arrived == start.ledger.arrived and @ledger.sold == start.ledger.sold
+    invariant @has_only_gained_from(start, start.parts[name], bead_count)
+    invariant start.parts[name].backlog[done..].is_prefix_of(@parts[name].backlog)
+    invariant @keeps_backlogs_of(start, name)
+
+    luck = Luck { hole: rng.below(hole_count), sticks: rng.below(3) == 0 }
+    prove @parts[name].backlog[0] == start.parts[name].backlog[done]
+    prove start.parts[name].backlog[..bead_count].has(@parts[name].backlog[0])
+    if not @advance(name, luck) { break }
   }
 }
 

@@ -41,3 +41,50 @@ spec fn Machine.has_plugged(self, before: Machine, name: Str) -> Bool {
       }
     }
 }
+
+// How many beads are far enough forward to be handled in the next shake.
+spec fn Part.front_size(self) -> Int { max(0, min(@backlog.size, @device.pace(@plugs.size))) }
+
+// Whether the bead is among the part's first `count`, and has the shape for an outlet that leads to
+// the target.
+spec fn Part.can_send(self, count: Int, bead: Bead, target: Target) -> Bool {
+  0 <= count <= @backlog.size and @backlog[..count].has(bead) and any outlet: Outlet {
+    @links.get(outlet) == target and may_leave_by(@device, bead, outlet)
+  }
+}
+
+// How many copies of the bead are in a part, or for the scrap, have left the machine.
+spec fn Machine.copies_at(self, place: Target, bead: Bead) -> Int {
+  match place {
+    :part(name) => if @parts.has(name) { @parts[name].copies_of(bead) } else { 0 }
+    :scrap => @ledger.departed.count_of(bead)
+  }
+}
+
+// Whether each bead that a place has gained was among the source's first `count`, and could be sent
+// there.
+spec fn Machine.has_only_gained_from(self, before: Machine, source: Part, count: Int) -> Bool {
+  every place: Target {
+    every bead: Bead {
+      @copies_at(place, bead) <= before.copies_at(place, bead)
+        or source.can_send(count, bead, place)
+    }
+  }
+}
+
+// Whether each bead that a place has gained was at the front of a part that could send it there.
+spec fn Machine.is_one_step_from(self, before: Machine) -> Bool {
+  every place: Target {
+    every bead: Bead {
+      @copies_at(place, bead) <= before.copies_at(place, bead)
+        or any _, source in before.parts { source.can_send(source.front_size(), bead, place) }
+    }
+  }
+}
+
+// Whether the other parts' beads are all still waiting, in the same order.
+spec fn Machine.keeps_backlogs_of(self, before: Machine, but_for: Str) -> Bool {
+  every name, part in before.parts {
+    name == but_for or (@parts.has(name) and part.backlog.is_prefix_of(@parts[name].backlog))
+  }
+}
