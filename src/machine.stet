@@ -1,5 +1,5 @@
 // The parts, their connections and the beads in them. Only this module can move a bead.
-part machine_terms
+part machine_color, machine_terms
 
 import random { Rng }
 import ./bead { Bead }
@@ -171,6 +171,11 @@ pub fn Machine.shake(edit self, edit rng: Rng) {
   claim @has_layout_of(old self)
   claim @ledger.arrived == old @ledger.arrived and @ledger.sold == old @ledger.sold
 
+  // This is what shaking_ignores_color rests on.
+  claim every sketch: Sketch {
+    if (old self).looks_like(sketch) { @is_at(rng, sketch.after_turns(sketch.names.size, old rng)) }
+  }
+
   spec start = self
   turns =
     @parts.map((name, part) => (name, min(part.backlog.size, part.device.pace(part.plugs.size))))
@@ -184,6 +189,10 @@ pub fn Machine.shake(edit self, edit rng: Rng) {
     invariant start.leads_to_scrap() or identical(@ledger, start.ledger)
     invariant @ledger.arrived == start.ledger.arrived and @ledger.sold == start.ledger.sold
     invariant @is_one_step_from(start)
+    invariant every sketch: Sketch {
+      if start.looks_like(sketch) { @is_at(rng, sketch.after_turns(at, old rng)) }
+    }
+
     invariant every other, part in start.parts {
       @parts[other].backlog.size >= part.backlog.size - part.front_size()
     }
@@ -193,6 +202,15 @@ pub fn Machine.shake(edit self, edit rng: Rng) {
     }
 
     prove every i in at + 1..turns.size { turns[i].0 != name }
+    prove every sketch: Sketch {
+      if start.looks_like(sketch) {
+        at < sketch.names.size
+          and sketch.names[at] == name
+          and sketch.parts.get(name) is some(twin)
+          and twin.front_size() == bead_count
+      }
+    }
+
     spec before = self
     @take_turn(name, bead_count, edit rng)
     prove before.parts[name].backlog[..bead_count] == start.parts[name].backlog[..bead_count]
@@ -210,6 +228,9 @@ fn Machine.take_turn(edit self, name: Str, bead_count: Int, edit rng: Rng) {
   claim @has_only_gained_from(start, start.parts[name], bead_count)
   claim @parts[name].backlog.size >= start.parts[name].backlog.size - bead_count
   claim @keeps_backlogs_of(start, name)
+  claim every sketch: Sketch {
+    if start.looks_like(sketch) { @is_at(rng, sketch.after_beads(name, bead_count, old rng)) }
+  }
 
   for done in 0..bead_count {
     invariant @keeps_links_and_plugs_of(start) and @has_layout_of(start)
@@ -218,12 +239,40 @@ fn Machine.take_turn(edit self, name: Str, bead_count: Int, edit rng: Rng) {
     invariant @has_only_gained_from(start, start.parts[name], bead_count)
     invariant start.parts[name].backlog[done..].is_prefix_of(@parts[name].backlog)
     invariant @keeps_backlogs_of(start, name)
+    invariant every sketch: Sketch {
+      if start.looks_like(sketch) {
+        @is_at(rng, sketch.after_beads(name, done, old rng))
+          and not sketch.after_beads(name, done, old rng).is_held_up
+      }
+    }
 
-    luck = Luck { hole: rng.below(hole_count), sticks: rng.below(3) == 0 }
+    spec drawn = next_luck(rng)
+    luck = draw_luck(edit rng)
     prove @parts[name].backlog[0] == start.parts[name].backlog[done]
     prove start.parts[name].backlog[..bead_count].has(@parts[name].backlog[0])
-    if not @advance(name, luck) { break }
+    prove identical(drawn, (luck, rng))
+    has_moved = @advance(name, luck)
+    prove every sketch: Sketch {
+      if start.looks_like(sketch) {
+        @is_at(rng, sketch.after_beads(name, done + 1, old rng))
+          and sketch.after_beads(name, done + 1, old rng).is_held_up == not has_moved
+      }
+    }
+
+    if not has_moved {
+      prove every sketch: Sketch {
+        if start.looks_like(sketch) { @is_at(rng, sketch.after_beads(name, bead_count, old rng)) }
+      } by {
+        stays_held_up(sketch, name, done + 1, bead_count, old rng)
+      }
+
+      break
+    }
   }
+}
+
+fn draw_luck(edit rng: Rng) -> Luck {
+  Luck { hole: rng.below(hole_count), sticks: rng.below(3) == 0 }
 }
 
 // Sends a part's first bead on its way. Returns false if it has nowhere to go, and then it holds up
@@ -249,6 +298,9 @@ fn Machine.advance(edit self, name: Str, luck: Luck) -> Bool {
   }
 
   claim result or identical(self, old self)
+  claim every sketch: Sketch {
+    if (old self).looks_like(sketch) { @has_followed(sketch.advanced(name, luck), result) }
+  }
 
   part = @parts[name]
   match part.device.fate(part.backlog[0], part.plugs.size, luck) {
@@ -270,6 +322,11 @@ fn Machine.advance(edit self, name: Str, luck: Luck) -> Bool {
 fn Machine.move_first(edit self, name: Str, target: Target) -> Bool {
   claim result == (old self).has_room(target)
   claim if result { @has_moved(old self, name, 1, target) } else { identical(self, old self) }
+  claim every sketch: Sketch {
+    if (old self).looks_like(sketch) { @has_followed(sketch.moved(name, target), result) }
+  } by {
+    move_keeps_step(old self, self, sketch, name, target)
+  }
 
   if not @has_room(target) { return false }
   bead = @parts[name].backlog.remove(0)
