@@ -1,5 +1,5 @@
 // The parts, their connections and the beads in them. Only this module can move a bead.
-part machine_color, machine_terms
+part machine_color, machine_loops, machine_terms
 
 import random { Rng }
 import ./bead { Bead }
@@ -69,6 +69,12 @@ pub type Machine { pub readonly parts: Map<Text, Part>, pub readonly ledger: Led
     every _, target in part.links { target is not :part(name) or @parts.has(name) }
   }
 
+  // Only a chute feeds the hopper, and every loop has a chute.
+  claim every _, part in @parts {
+    part.device is :chute or every _, target in part.links { target != :part(hopper) }
+  }
+  claim every_loop_has_a_chute(@parts)
+
 pub fn Machine.new() -> Machine {
   var parts = Map<Text, Part>()
   parts[hopper] = Part { device: :hopper }
@@ -90,26 +96,48 @@ pub fn Machine.connect(edit self, name: Str, outlet: Outlet, target: Target) fai
   source = @part(name).device
   if not source.outlets().has(outlet) { fail Refusal.no_such_outlet(name, source.outlets()) }
   if target is :part(receiver) {
-    is_uphill = @part(receiver).device is :hopper or @falls_to(receiver, name)
+    is_uphill = @part(receiver).device is :hopper or @downhill_from(receiver).has(name)
     if is_uphill and source is not :chute { fail Refusal.uphill }
   }
 
+  spec basin = if target is :part(receiver) and source is not :chute {
+    @downhill_from(receiver)
+  } else {
+    []
+  }
+
   @parts[name].links[outlet] = target
+  proof new_drop_makes_no_loop(old @parts, @parts, name, basin)
 }
 
-// Whether beads can get from one part to another without a chute. They can if it's the same one.
-fn Machine.falls_to(self, top: Str, bottom: Str) -> Bool {
+// Returns the parts that beads can get to from this one without a chute, including itself.
+fn Machine.downhill_from(self, top: Str) -> List<Text> {
+  claim result.has(top) and is_basin(@parts, result)
+
   var reached: List<Text> = [top], next = 0
   while next < reached.size {
+    invariant 0 <= next <= reached.size and reached.has(top)
+    invariant every i in 0..next {
+      every to: Text {
+        if drops(@parts, reached[i], to) { reached.has(to) }
+      }
+    }
+
+    spec earlier = reached
     part = @parts[reached[next]]
     next += 1
     if part.device is :chute { continue }
     for _, target in part.links {
+      invariant earlier.is_prefix_of(reached)
+      invariant every outlet: Outlet {
+        if part.links.get(outlet) is some(:part(to)) and not _rest.has(outlet) { reached.has(to) }
+      }
+
       if target is :part(name) { reached.push_unique(name) }
     }
   }
 
-  reached.has(bottom)
+  reached
 }
 
 pub fn Machine.has_room(self, target: Target) -> Bool {

@@ -55,6 +55,17 @@ test "only a chute leads to the hopper, and every loop has a chute" {
   machine.connect("c", :roll, :part("up"))
 }
 
+test "the longest possible loop needs a chute too, in whatever order it's connected" (seed: u64) {
+  var machine = Machine(), rng = random.new(seed)
+  names = List.filled_by(max_parts - 1, n => "r{n}")
+  for name in names { machine.build(Name(name), :ramp(50)) }
+  var order = List.filled_by(names.size, n => n)
+  rng.shuffle(edit order)
+  next = order.map(n => Target.part(names[(n + 1) % names.size]))
+  for at in 1..order.size { machine.connect(names[order[at]], :roll, next[at]) }
+  expect machine.connect(names[order[0]], :slide, next[0]) fails :uphill
+}
+
 test "beads are sorted, one step for each shake" {
   var machine = sieve_line()
   machine.run(1, [small, large, small])
