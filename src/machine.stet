@@ -171,7 +171,7 @@ spec fn Machine.leads_to_scrap(self) -> Bool {
 }
 
 // Whether every part is still connected as it was, and still has the plugs that it had.
-spec fn Machine.keeps_links_and_plugs_of(self, before: Machine) -> Bool {
+pub spec fn Machine.keeps_links_and_plugs_of(self, before: Machine) -> Bool {
   every name: Text {
     @parts.has(name) == before.parts.has(name)
       and if @parts.has(name) {
@@ -400,6 +400,9 @@ pub fn Machine.tip(edit self, name: Str, target: Target) -> Int fails Refusal {
       and (@parts[name].backlog.is_empty() or not @has_room(target))
   }
 
+  claim succeeds
+    == ((old @parts).has(name)
+      and (target is not :part(to) or (to != name and (old @parts).has(to))))
   claim if fails { identical(self, old self) }
 
   bead_count = @part(name).backlog.size
@@ -423,30 +426,47 @@ pub data Salvage { returned: Int, scrapped: Int }
 
 // Takes a part out. Its beads go back to the hopper, or to the scrap once that's full.
 pub fn Machine.remove(edit self, name: Str) -> Salvage fails Refusal {
+  claim every other: Text { other == name or @has_plugs_of(old self, other) }
+  claim @ledger.arrived == old @ledger.arrived and @ledger.sold == old @ledger.sold
+  claim if fails { identical(self, old self) }
+
   if @part(name).device is :hopper { fail Refusal.hopper_is_fixed }
   _ = @loosen_plugs(name)
   returned = @tip(name, :part(hopper))
   scrapped = @tip(name, :scrap)
+  @disconnect_all(name)
+  @take_out(name)
+  Salvage { returned, scrapped }
+}
+
+fn Machine.disconnect_all(edit self, receiver: Str) {
+  claim @has_contents_of(old self) and @nothing_leads_to(receiver)
+
   names = @parts.keys()
-  for at, other in names {
-    invariant @parts.has(name) and @parts[name].backlog.is_empty() and @parts[name].plugs.is_empty()
-    invariant @parts.keys() == names
+  for at, name in names {
+    invariant @parts.keys() == names and @has_contents_of(old self)
     invariant every done in names[..at] {
-      every _, target in @parts[done].links { target != :part(name) }
+      every _, target in @parts[done].links { target != :part(receiver) }
     }
 
-    @disconnect(other, name)
+    @disconnect(name, receiver)
   }
+}
 
-  spec before = @parts
-  prove every _, part in before {
-    every _, target in part.links { target is not :part(to) or (to != name and before.has(to)) }
-  }
+fn Machine.take_out(edit self, name: Str) {
+  proved require @parts.has(name)
+    and @parts[name].backlog.is_empty()
+    and @parts[name].plugs.is_empty()
+  proved require name != hopper and @nothing_leads_to(name)
 
   @parts.retain((other, _) => other != name)
-  prove every other: Text { @parts.has(other) == (other != name and before.has(other)) }
-  prove every other, part in @parts { before.has(other) and identical(part, before[other]) }
-  Salvage { returned, scrapped }
+  prove every other: Text {
+    @parts.has(other) == (other != name and (old @parts).has(other))
+  }
+
+  prove every other, part in @parts {
+    (old @parts).has(other) and identical(part, (old @parts)[other])
+  }
 }
 
 fn Machine.disconnect(edit self, name: Str, receiver: Str) {

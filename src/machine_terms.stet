@@ -2,7 +2,7 @@
 part of machine
 
 // Whether the same parts are there, with the same settings and connections.
-spec fn Machine.has_layout_of(self, before: Machine) -> Bool {
+pub spec fn Machine.has_layout_of(self, before: Machine) -> Bool {
   @parts.keys() == before.parts.keys() and every name, part in before.parts {
     @parts.has(name)
       and @parts[name].device == part.device
@@ -12,7 +12,13 @@ spec fn Machine.has_layout_of(self, before: Machine) -> Bool {
 
 // Whether all that's happened is that a part's oldest `count` beads have gone to the target, where
 // they joined the end of the line.
-spec fn Machine.has_moved(self, before: Machine, name: Str, count: Int, target: Target) -> Bool {
+pub spec fn Machine.has_moved(
+  self,
+  before: Machine,
+  name: Str,
+  count: Int,
+  target: Target,
+) -> Bool {
   if not (before.parts.has(name) and 0 <= count <= before.parts[name].backlog.size) { return false }
   beads = before.parts[name].backlog[..count]
   @has_layout_of(before)
@@ -86,5 +92,31 @@ spec fn Machine.is_one_step_from(self, before: Machine) -> Bool {
 spec fn Machine.keeps_backlogs_of(self, before: Machine, but_for: Str) -> Bool {
   every name, part in before.parts {
     name == but_for or (@parts.has(name) and part.backlog.is_prefix_of(@parts[name].backlog))
+  }
+}
+
+// Whether this part, if it was there, still is, and has just the plugs that it had.
+pub spec fn Machine.has_plugs_of(self, before: Machine, name: Str) -> Bool {
+  not before.parts.has(name)
+    or (@parts.has(name) and @parts[name].plugs == before.parts[name].plugs)
+}
+
+// Whether no bead has come or gone, and each is in the part that it was in.
+pub spec fn Machine.has_beads_of(self, before: Machine) -> Bool {
+  identical(@ledger, before.ledger) and every name, part in before.parts {
+    @parts.has(name) and @parts[name].backlog + @parts[name].plugs == part.backlog + part.plugs
+  }
+}
+
+// Whether the same parts hold the same beads, however they're connected.
+spec fn Machine.has_contents_of(self, before: Machine) -> Bool {
+  identical(@ledger, before.ledger) and every name, part in before.parts {
+    @parts.has(name) and @parts[name].backlog == part.backlog and @parts[name].plugs == part.plugs
+  }
+}
+
+spec fn Machine.nothing_leads_to(self, name: Str) -> Bool {
+  every _, part in @parts {
+    every _, target in part.links { target != :part(name) }
   }
 }

@@ -8,8 +8,44 @@ import ./study
 import ./view { device_text, target_text }
 import ./workshop { Workshop }
 
+// Whether all plugs are where they were, but for those of a part that was knocked, set or removed.
+pub spec fn keeps_plugs(before: Workshop, action: Action, after: Workshop) -> Bool {
+  every name: Text {
+    (action is :knock(part) | :set(part, _) | :remove(part) and part == name)
+      or after.machine.has_plugs_of(before.machine, name)
+  }
+}
+
+// Whether beads were sold and coins paid only by a fill, for beads that met the order.
+pub spec fn trades_fairly(before: Workshop, action: Action, after: Workshop) -> Bool {
+  if action is :fill(number, name) {
+    before.can_fill(number, name) and after.has_filled(before, number, name)
+  } else {
+    after.machine.ledger.sold == before.machine.ledger.sold
+      and after.coins == before.coins
+      and identical(after.board, before.board)
+  }
+}
+
+// Whether no bead has come in, and none has left its part but by a tip, a removal or a fill.
+pub spec fn leaves_beads_be(before: Workshop, action: Action, after: Workshop) -> Bool {
+  after.machine.ledger.arrived == before.machine.ledger.arrived and match action {
+    :tip(name, target) => any count: Int {
+      after.machine.has_moved(before.machine, name, count, target)
+    }
+    :remove(_) | :fill(_, _) => true
+    else => after.machine.has_beads_of(before.machine)
+  }
+}
+
 // Returns what was done, in words that follow "You" or the player's name.
 pub fn act(edit workshop: Workshop, action: Action) -> Text {
+  claim if succeeds { keeps_plugs(old workshop, action, workshop) }
+  claim if succeeds { trades_fairly(old workshop, action, workshop) }
+  claim if succeeds { leaves_beads_be(old workshop, action, workshop) }
+  claim if action is :fill(number, name) and (old workshop).can_fill(number, name) { succeeds }
+  claim if fails { identical(workshop, old workshop) }
+
   match action {
     :build(name, device) => {
       workshop.machine.build(name, device)

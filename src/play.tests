@@ -81,6 +81,24 @@ test "whatever players do, the beads add up and every part can be shown" (
   }
 }
 
+test "only knock, set and remove free a part's plugs" {
+  var workshop = Workshop(1)
+  for step in opening + [:wait(31), :wait(31)] { take_step(edit workshop, step) }
+  plugs = copy workshop.machine.parts["a"].plugs
+  expect not plugs.is_empty()
+  action: Action = each(
+    :connect("a", :through, :scrap),
+    :connect("a", :over, :part("c")),
+    :connect("b", :out, :part("a")),
+    :build("d", :bin),
+    :tip("a", :scrap),
+    :tip("hopper", :part("a")),
+    :remove("c"),
+  )
+  _ = act(edit workshop, action)
+  expect workshop.machine.parts["a"].plugs == plugs
+}
+
 test "a newcomer is warned that an idle hopper holds an earlier delivery" {
   var workshop = Workshop(1)
   question = each(Question.chart("hopper", :width), Question.sample("hopper"))

@@ -29,6 +29,8 @@ pub type Room {
   news: Queue<News> = Queue(),
   news_count: Int = 0,  // including the lines that have been dropped
 }
+  // Only time and a player's action change the workshop.
+  claim every method except [tick, act] { identical(@workshop, old @workshop) }
 
 fn Room.visit_tables(edit self, edit visitor: Visitor) {
   @players.visit(edit visitor)
@@ -75,6 +77,10 @@ pub fn Room.say(edit self, edit tx: Tx, player: Str, message: Str) {
 
 // Returns the player's reply, and tells the others.
 pub fn Room.act(edit self, edit tx: Tx, player: Str, action: Action) -> Text {
+  claim if succeeds { play.keeps_plugs(old @workshop, action, @workshop) }
+  claim if succeeds { play.trades_fairly(old @workshop, action, @workshop) }
+  claim if succeeds { play.leaves_beads_be(old @workshop, action, @workshop) }
+
   deed = @workshop.edit_value(workshop => play.act(edit workshop, action))
   @announce(edit tx, "* {player} {deed}", cause: player)
   "You {deed}"

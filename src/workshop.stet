@@ -21,6 +21,9 @@ pub type Workshop {
   last_spill: Int? = none,
   rng: Rng,
 }
+  // Only filling an order pays, and no order ever reopens.
+  claim every method except [fill] { @coins == old @coins }
+  claim every method { @board.reopens_nothing_since(old @board) }
 
 pub type Event =
   | new_delivery(number: Int)
@@ -102,26 +105,39 @@ fn Workshop.warnings(self) -> List<Event> {
   warnings
 }
 
+// Whether the order is open, and the beads in the bin meet it.
+pub spec fn Workshop.can_fill(self, number: Int, name: Str) -> Bool {
+  @board.orders.get(number) is some(order)
+    and @machine.parts.get(name) is some(bin)
+    and bin.device is :bin
+    and order.is_met_by(bin.backlog)
+}
+
+// Whether the bin's very beads have been sold, and the order, and no other, is paid and closed.
+pub spec fn Workshop.has_filled(self, before: Workshop, number: Int, name: Str) -> Bool {
+  before.board.orders.get(number) is some(order)
+    and before.machine.parts.get(name) is some(bin)
+    and @machine.ledger.departed == before.machine.ledger.departed + bin.backlog
+    and @machine.ledger.sold == before.machine.ledger.sold + bin.backlog.size
+    and @machine.parts.get(name) is some(emptied)
+    and emptied.backlog.is_empty()
+    and @coins == before.coins + order.count * (order.purity - 40) / 10
+    and @board.next_number == before.board.next_number
+    and every other: Int {
+      @board.orders.get(other)
+        == if other == number { none } else { before.board.orders.get(other) }
+    }
+}
+
 pub data NoSuchOrder { number: Int }
 
 // Fills an order with everything in a bin, since nobody can pick the right color out of it.
 pub fn Workshop.fill(edit self, number: Int, name: Str) -> Order
     fails NoSuchOrder | Refusal | Shortfall {
   // It works exactly when the order is open, and the beads in the bin meet it.
-  claim succeeds
-    == ((old @board).orders.get(number) is some(order)
-      and (old @machine).parts.get(name) is some(bin)
-      and bin.device is :bin
-      and order.is_met_by(bin.backlog))
+  claim succeeds == (old self).can_fill(number, name)
 
-  // Those very beads leave, and the order is paid and closed.
-  claim if succeeds {
-    @machine.ledger.departed == (old @machine).ledger.departed + (old @machine).parts[name].backlog
-      and @machine.parts[name].backlog.is_empty()
-      and @coins == old @coins + (old @board).orders[number].pay()
-      and not @board.orders.has(number)
-  }
-
+  claim if succeeds { @has_filled(old self, number, name) }
   claim if fails { identical(self, old self) }
 
   order = copy (@board.orders.get(number) else fail NoSuchOrder { number })
