@@ -171,7 +171,7 @@ spec fn Machine.leads_to_scrap(self) -> Bool {
 }
 
 // Whether every part is still connected as it was, and still has the plugs that it had.
-pub spec fn Machine.keeps_links_and_plugs_of(self, before: Machine) -> Bool {
+spec fn Machine.keeps_links_and_plugs_of(self, before: Machine) -> Bool {
   every name: Text {
     @parts.has(name) == before.parts.has(name)
       and if @parts.has(name) {

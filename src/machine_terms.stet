@@ -120,3 +120,11 @@ spec fn Machine.nothing_leads_to(self, name: Str) -> Bool {
     every _, target in part.links { target != :part(name) }
   }
 }
+
+// Whether `count` more beads have been poured, none has been sold, and no plug has come loose.
+pub spec fn Machine.has_taken_in(self, before: Machine, count: Int) -> Bool {
+  @keeps_links_and_plugs_of(before)
+    and @ledger.sold == before.ledger.sold
+    and before.ledger.arrived.is_prefix_of(@ledger.arrived)
+    and @ledger.poured == before.ledger.poured + count
+}

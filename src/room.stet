@@ -51,6 +51,9 @@ pub fn keep_shaking(interval: Duration) {
 }
 
 fn Room.tick(edit self, edit tx: Tx) {
+  claim @workshop.has_only_run_since(old @workshop)
+  claim Workshop.tick.calls.size == 1
+
   for event in @workshop.edit_value(workshop => workshop.tick()) {
     @announce(edit tx, "* {view.event_text(event)}")
   }

@@ -48,10 +48,22 @@ pub fn Workshop.shakes_to_next_delivery(self) -> Int {
   shakes_per_delivery - @now % shakes_per_delivery
 }
 
+// Whether six beads were poured, no plug came loose, nothing was sold or paid and no order
+// reopened.
+pub spec fn Workshop.has_only_run_since(self, before: Workshop) -> Bool {
+  @machine.has_taken_in(before.machine, 6)
+    and @coins == before.coins
+    and @board.reopens_nothing_since(before.board)
+}
+
 // Lets one shake pass. Fresh beads are poured last, so returned leftovers can crowd them out.
 pub fn Workshop.tick(edit self) -> List<Event> {
-  // Time pays nobody, and reopens no order.
-  claim @coins == old @coins and @board.reopens_nothing_since(old @board)
+  claim @has_only_run_since(old self)
+
+  // Beads move by one shake, which comes before the pouring, and in no other way.
+  claim Machine.shake.calls.size == 1
+  claim before Machine.pour(_, _) { Machine.shake called }
+  claim never uses Machine.move_first except [Machine.shake]
 
   @now += 1
   before = @warnings()
@@ -73,8 +85,6 @@ pub fn Workshop.tick(edit self) -> List<Event> {
 }
 
 fn Workshop.renew_orders(edit self) -> List<Event> {
-  claim @coins == old @coins and @board.reopens_nothing_since(old @board)
-
   var events = @board.expire(@now).map(number => Event.order_expired(number))
   while @board.post(@now, edit @rng) is some(number) {
     events.push(:order_posted(number, @board.orders[number]))
@@ -84,9 +94,16 @@ fn Workshop.renew_orders(edit self) -> List<Event> {
 }
 
 // Returns how many of the beads spilled.
-fn Workshop.pour(edit self, bead_count: Int) -> Int {
+fn Workshop.pour(edit self, bead_count: Size) -> Int {
+  claim @machine.has_taken_in(old @machine, bead_count)
+
   scrapped = @machine.ledger.scrapped
-  for _ in 0..bead_count { @machine.pour(@delivery.next_bead(edit @rng)) }
+  for done in 0..bead_count {
+    invariant @machine.has_taken_in(old @machine, done)
+
+    @machine.pour(@delivery.next_bead(edit @rng))
+  }
+
   spilled = @machine.ledger.scrapped - scrapped
   @fresh_count += bead_count - spilled
   spilled

@@ -12,6 +12,19 @@ test "beads pour with nobody there, and a long spill is announced once" {
   expect workshop.machine.ledger.poured == 100 + 116 * 6
 }
 
+test "returned beads get into the hopper before fresh ones" {
+  var workshop = Workshop(1)
+  workshop.machine.build("back", :chute)
+  expect workshop.machine.tip("hopper", :part("back")) == 100
+  _ = workshop.run(33)
+  expect workshop.machine.parts["hopper"].load() == 198
+  returned = copy workshop.machine.parts["back"].backlog[..2]
+  workshop.machine.connect("back", :out, :part("hopper"))
+  expect workshop.run(1) == [:spilling]
+  expect workshop.machine.parts["hopper"].backlog[198..] == returned
+  expect workshop.machine.ledger.scrapped == 6
+}
+
 test "a new delivery comes every 600 shakes" {
   var workshop = Workshop(1)
   workshop.machine.connect("hopper", :out, :scrap)
