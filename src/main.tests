@@ -173,6 +173,52 @@ test "an endless line ends only its own connection" with scenarios {
   })
 }
 
+test "a line may have 400 bytes, and no more" with scenarios {
+  with_server(() => {
+    join("ann")
+    message = "x".repeat(400 - "say ".size)
+    expect send("ann", "say {message}\n") == "<ann> {message}\n"
+    expect send("ann", "say {message}x\n") == "That line is too long. Goodbye.\n"
+  })
+}
+
+test "a newcomer has a minute to give a name" with scenarios {
+  with_server(() => {
+    expect send("shy", "").starts_with("Welcome")
+    wait(55s)
+    expect send("shy", "") == ""
+    wait(5s)
+    expect send("shy", "") == "You took too long. Goodbye.\n"
+  })
+}
+
+test "a player may watch for good, but has five minutes to finish a line" with scenarios {
+  with_server(() => {
+    join("ann")
+    join("slow")
+    _ = send("slow", "loo")
+    wait(290s)
+    expect send("ann", "who\n").ends_with("At work: ann, slow.\n")
+    wait(15s)
+    expect send("slow", "").ends_with("You took too long. Goodbye.\n")
+    wait(10m)
+    expect send("ann", "who\n").ends_with("At work: ann.\n")
+  })
+}
+
+test "a player who reads nothing for a minute is let go, and the works run on" with scenarios {
+  with_server(() => {
+    join("ann")
+    join("deaf")
+    _ = write_bytes("deaf", "help\n".repeat(200), 0s)
+    wait(50s)
+    expect send("ann", "who\n").ends_with("At work: ann, deaf.\n")
+    wait(15s)
+    expect send("ann", "who\n").ends_with("* deaf leaves.\nAt work: ann.\n")
+    expect send("ann", "look\n").starts_with("Delivery 1 pours for 53")
+  })
+}
+
 test "a shutdown says goodbye, and doesn't wait for an idle player" with scenarios {
   with_server(() => {
     join("ann")

@@ -56,6 +56,9 @@ fn main() {
   sockets = List.filled_by(player_count, _ => net.connect("127.0.0.1", port))
   var players = sockets.map(socket => listener.wrap_outgoing(socket.id(), 30s))
   for n, edit player in players { _ = ask(edit player, "p{n}", "Hello, p{n}.") }
+  turned_away = net.connect("127.0.0.1", port)
+  var latecomer = listener.wrap_outgoing(turned_away.id(), 30s)
+  _ = await_line(edit latecomer, "The workshop is full.")
   fill_the_floor(edit players[0])
 
   tasks.each(edit players, (n, player) => {
