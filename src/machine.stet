@@ -1,6 +1,10 @@
 // The parts, their connections and the beads in them. Only this module can move a bead.
 part machine_color, machine_loops, machine_terms
 
+// A shake that panicked would be undone, and could then panic again, and stop the works for
+// everyone.
+must only panic explicitly
+
 import random { Rng }
 import ./bead { Bead }
 import ./device { Device, Luck, Outlet, admits, hole_count, kind_name, may_leave_by, nearly_fits }
@@ -112,11 +116,13 @@ pub fn Machine.connect(edit self, name: Str, outlet: Outlet, target: Target) fai
 
 // Returns the parts that beads can get to from this one without a chute, including itself.
 fn Machine.downhill_from(self, top: Str) -> List<Text> {
+  proved require @parts.has(top)
   claim result.has(top) and is_basin(@parts, result)
 
   var reached: List<Text> = [top], next = 0
   while next < reached.size {
     invariant 0 <= next <= reached.size and reached.has(top)
+    invariant every name in reached { @parts.has(name) }
     invariant every i in 0..next {
       every to: Text {
         if drops(@parts, reached[i], to) { reached.has(to) }
@@ -128,7 +134,7 @@ fn Machine.downhill_from(self, top: Str) -> List<Text> {
     next += 1
     if part.device is :chute { continue }
     for _, target in part.links {
-      invariant earlier.is_prefix_of(reached)
+      invariant earlier.is_prefix_of(reached) and every name in reached { @parts.has(name) }
       invariant every outlet: Outlet {
         if part.links.get(outlet) is some(:part(to)) and not _rest.has(outlet) { reached.has(to) }
       }
@@ -141,6 +147,8 @@ fn Machine.downhill_from(self, top: Str) -> List<Text> {
 }
 
 pub fn Machine.has_room(self, target: Target) -> Bool {
+  proved require @has_place(target)
+
   match target {
     :part(name) => not @parts[name].is_full()
     :scrap => true
@@ -306,6 +314,8 @@ fn draw_luck(edit rng: Rng) -> Luck {
 // Sends a part's first bead on its way. Returns false if it has nowhere to go, and then it holds up
 // the beads behind it.
 fn Machine.advance(edit self, name: Str, luck: Luck) -> Bool {
+  proved require @parts.has(name) and @parts[name].backlog.size > 0
+
   // A bead that doesn't fit a sieve or a slot reaches no other part, unless `over` leads there.
   spec sorter = (old @parts)[name]
   claim if sorter.device.has_holes() and not admits(sorter.device, sorter.backlog[0]) {
@@ -348,6 +358,7 @@ fn Machine.advance(edit self, name: Str, luck: Luck) -> Bool {
 
 // Moves a part's first bead to the target. Returns false if there's no room for it there.
 fn Machine.move_first(edit self, name: Str, target: Target) -> Bool {
+  proved require @parts.has(name) and @parts[name].backlog.size > 0 and @has_place(target)
   claim result == (old self).has_room(target)
   claim if result { @has_moved(old self, name, 1, target) } else { identical(self, old self) }
   claim every sketch: Sketch {
@@ -373,6 +384,8 @@ pub fn Machine.knock(edit self, name: Str) -> Int fails Refusal {
 }
 
 fn Machine.loosen_plugs(edit self, name: Str) -> Int {
+  proved require @parts.has(name)
+
   edit part = @parts[name]
   plug_count = part.plugs.size
   part.backlog.append(part.plugs.take())
@@ -401,8 +414,7 @@ pub fn Machine.tip(edit self, name: Str, target: Target) -> Int fails Refusal {
   }
 
   claim succeeds
-    == ((old @parts).has(name)
-      and (target is not :part(to) or (to != name and (old @parts).has(to))))
+    == ((old @parts).has(name) and (old self).has_place(target) and target != :part(name))
   claim if fails { identical(self, old self) }
 
   bead_count = @part(name).backlog.size
@@ -431,11 +443,23 @@ pub fn Machine.remove(edit self, name: Str) -> Salvage fails Refusal {
   claim if fails { identical(self, old self) }
 
   if @part(name).device is :hopper { fail Refusal.hopper_is_fixed }
-  _ = @loosen_plugs(name)
-  returned = @tip(name, :part(hopper))
-  scrapped = @tip(name, :scrap)
+  salvage = @empty_out(name)
   @disconnect_all(name)
   @take_out(name)
+  salvage
+}
+
+fn Machine.empty_out(edit self, name: Str) -> Salvage fails Refusal {
+  proved require @parts.has(name) and name != hopper
+  claim succeeds
+  claim @parts.has(name) and @parts[name].backlog.is_empty() and @parts[name].plugs.is_empty()
+  claim every other: Text { other == name or @has_plugs_of(old self, other) }
+  claim @ledger.arrived == old @ledger.arrived and @ledger.sold == old @ledger.sold
+
+  _ = @loosen_plugs(name)
+  returned = @tip(name, :part(hopper))
+  prove every other: Text { other == name or @has_plugs_of(old self, other) }
+  scrapped = @tip(name, :scrap)
   Salvage { returned, scrapped }
 }
 
@@ -458,6 +482,7 @@ fn Machine.take_out(edit self, name: Str) {
     and @parts[name].backlog.is_empty()
     and @parts[name].plugs.is_empty()
   proved require name != hopper and @nothing_leads_to(name)
+  claim every other: Text { other == name or @has_plugs_of(old self, other) }
 
   @parts.retain((other, _) => other != name)
   prove every other: Text {
@@ -470,6 +495,8 @@ fn Machine.take_out(edit self, name: Str) {
 }
 
 fn Machine.disconnect(edit self, name: Str, receiver: Str) {
+  proved require @parts.has(name)
+
   @parts[name].links.retain((_, target) => target != :part(receiver))
 }
 

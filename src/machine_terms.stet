@@ -1,6 +1,10 @@
 // The terms that the machine's claims are stated in. None of this runs.
 part of machine
 
+pub spec fn Machine.has_place(self, target: Target) -> Bool {
+  target is not :part(name) or @parts.has(name)
+}
+
 // Whether the same parts are there, with the same settings and connections.
 pub spec fn Machine.has_layout_of(self, before: Machine) -> Bool {
   @parts.keys() == before.parts.keys() and every name, part in before.parts {

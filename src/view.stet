@@ -86,6 +86,8 @@ fn gauge(part: Part) -> Text {
 }
 
 fn status(machine: Machine, part: Part) -> Text {
+  proved require every _, target in part.links { machine.has_place(target) }
+
   if part.device is :bin { return main_color(part.backlog) }
   var notes = part.device.outlets().map(outlet => link_text(machine, part, outlet))
   if not part.plugs.is_empty() { notes.push("{part.plugs.size}/{hole_count} plugged") }
@@ -93,6 +95,8 @@ fn status(machine: Machine, part: Part) -> Text {
 }
 
 fn link_text(machine: Machine, part: Part, outlet: Outlet) -> Text {
+  proved require every _, target in part.links { machine.has_place(target) }
+
   target = part.links.get(outlet) else return "{outlet} > NOWHERE"
   "{outlet} > {target_text(target)}{if machine.has_room(target) { "" } else { " (FULL)" }}"
 }
