@@ -1,4 +1,5 @@
 // Beads, their sizes and their colors.
+must only panic explicitly
 
 pub const max_tenths = 200
 

@@ -1,7 +1,12 @@
 // A delivery mixes five shapes of bead, and each shape tends to have one color. Which has which is
 // the secret that players have to work out.
+
+// A failed shake is undone along with its luck, so one bead that couldn't be made would fail again
+// at every shake.
+must only panic explicitly
+
 import random { Rng }
-import ./bead { Bead, Color }
+import ./bead { Bead, Color, Tenths }
 
 const true_color_percent = 92
 const spread_percent = 7  // A side differs from its shape's by up to twice this.
@@ -16,9 +21,10 @@ table Shape | length: Int | width: Int | thickness: Int {
   tile      | 62          | 43         | 16
 }
 
-data Family { shape: Shape, scale_percent: Int, color: Color }
+data Family { shape: Shape, scale_percent: Int, color: Color } where 85 <= scale_percent <= 120
 
 pub type Delivery { families: List<Family> }
+  claim @families.size > 0
 
 pub fn Delivery.new(edit rng: Rng) -> Delivery {
   shapes = rng.sample(Shape.all, Color.all.size)
@@ -32,16 +38,23 @@ pub fn Delivery.new(edit rng: Rng) -> Delivery {
 
 pub fn Delivery.next_bead(self, edit rng: Rng) -> Bead {
   family = @families[rng.below(@families.size)]
-  var sides = [family.shape.length, family.shape.width, family.shape.thickness]
-  for edit side in sides {
-    percent = 100 + wobble(edit rng) + wobble(edit rng)
-    side = side * family.scale_percent * percent / 10_000
-  }
-
+  var sides = [
+    family.vary(family.shape.length, edit rng),
+    family.vary(family.shape.width, edit rng),
+    family.vary(family.shape.thickness, edit rng),
+  ]
   sides.sort()
   is_true = rng.below(100) < true_color_percent
   color = if is_true { family.color } else { Color.all[rng.below(Color.all.size)] }
   Bead { length: sides[2], width: sides[1], thickness: sides[0], color }
+}
+
+// Returns one side of a bead, given that side's usual size.
+fn Family.vary(self, usual: Int, edit rng: Rng) -> Tenths {
+  require 10 <= usual <= 100
+
+  percent = 100 + wobble(edit rng) + wobble(edit rng)
+  usual * @scale_percent * percent / 10_000
 }
 
 fn wobble(edit rng: Rng) -> Int { rng.between(-spread_percent, spread_percent) }

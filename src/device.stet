@@ -1,4 +1,6 @@
 // The kinds of part, and what each does with one bead.
+must only panic explicitly
+
 import ./bead { Bead, Color, Tenths, max_tenths }
 
 pub const hole_count = 12

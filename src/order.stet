@@ -1,4 +1,6 @@
 // The necklace makers' orders.
+must only panic explicitly
+
 import random { Rng }
 import ./bead { Bead, Color }
 
@@ -45,7 +47,7 @@ pub spec fn Board.reopens_nothing_since(self, before: Board) -> Bool {
 pub fn Board.new() -> Board { Board {} }
 
 // Posts an order if there's room for one, and returns its number. Open orders differ in color.
-pub fn Board.post(edit self, now: Int, edit rng: Rng) -> Int? {
+pub fn Board.post(edit self, now: Size, edit rng: Rng) -> Int? {
   claim @reopens_nothing_since(old self)
 
   if @orders.size >= open_order_count { return none }

@@ -13,7 +13,7 @@ const spill_quiet_shakes = 30  // A spill is only news after this long without o
 
 pub type Workshop {
   pub machine: Machine = Machine(),
-  pub readonly now: Int = 0,
+  pub readonly now: Size = 0,
   pub readonly coins: Int = 0,
   pub readonly board: Board = Board(),
   delivery: Delivery,
