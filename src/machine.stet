@@ -438,6 +438,8 @@ pub data Salvage { returned: Int, scrapped: Int }
 
 // Takes a part out. Its beads go back to the hopper, or to the scrap once that's full.
 pub fn Machine.remove(edit self, name: Str) -> Salvage fails Refusal {
+  claim succeeds == ((old @parts).has(name) and (old @parts)[name].device is not :hopper)
+  claim if succeeds { @has_salvaged(old self, name) and not @parts.has(name) }
   claim every other: Text { other == name or @has_plugs_of(old self, other) }
   claim @ledger.arrived == old @ledger.arrived and @ledger.sold == old @ledger.sold
   claim if fails { identical(self, old self) }
@@ -451,7 +453,7 @@ pub fn Machine.remove(edit self, name: Str) -> Salvage fails Refusal {
 
 fn Machine.empty_out(edit self, name: Str) -> Salvage fails Refusal {
   proved require @parts.has(name) and name != hopper
-  claim succeeds
+  claim succeeds and @has_salvaged(old self, name)
   claim @parts.has(name) and @parts[name].backlog.is_empty() and @parts[name].plugs.is_empty()
   claim every other: Text { other == name or @has_plugs_of(old self, other) }
   claim @ledger.arrived == old @ledger.arrived and @ledger.sold == old @ledger.sold
@@ -483,6 +485,7 @@ fn Machine.take_out(edit self, name: Str) {
     and @parts[name].plugs.is_empty()
   proved require name != hopper and @nothing_leads_to(name)
   claim every other: Text { other == name or @has_plugs_of(old self, other) }
+  claim @has_other_beads_of(old self, name, name) and not @parts.has(name)
 
   @parts.retain((other, _) => other != name)
   prove every other: Text {

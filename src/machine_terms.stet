@@ -112,6 +112,24 @@ pub spec fn Machine.has_beads_of(self, before: Machine) -> Bool {
   }
 }
 
+// Whether every part but these still holds just the beads that it did.
+pub spec fn Machine.has_other_beads_of(self, before: Machine, one: Str, another: Str) -> Bool {
+  every name, part in before.parts {
+    name == one or name == another or (@parts.has(name) and @parts[name].backlog == part.backlog)
+  }
+}
+
+// Whether a part's beads have gone to the hopper in their order, until that was full, and the rest
+// to the scrap. No other bead has moved.
+pub spec fn Machine.has_salvaged(self, before: Machine, name: Str) -> Bool {
+  part = before.parts.get(name) else return false
+  beads = part.backlog + part.plugs
+  count = max(0, min(beads.size, 200 - before.parts[hopper].load()))
+  @parts[hopper].backlog == before.parts[hopper].backlog + beads[..count]
+    and @ledger.departed == before.ledger.departed + beads[count..]
+    and @has_other_beads_of(before, name, hopper)
+}
+
 // Whether the same parts hold the same beads, however they're connected.
 spec fn Machine.has_contents_of(self, before: Machine) -> Bool {
   identical(@ledger, before.ledger) and every name, part in before.parts {

@@ -33,7 +33,8 @@ pub spec fn leaves_beads_be(before: Workshop, action: Action, after: Workshop) -
     :tip(name, target) => any count: Int {
       after.machine.has_moved(before.machine, name, count, target)
     }
-    :remove(_) | :fill(_, _) => true
+    :remove(name) => after.machine.has_salvaged(before.machine, name)
+    :fill(number, name) => after.has_filled(before, number, name)
     else => after.machine.has_beads_of(before.machine)
   }
 }

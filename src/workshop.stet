@@ -138,6 +138,7 @@ pub spec fn Workshop.has_filled(self, before: Workshop, number: Int, name: Str) 
     and @machine.ledger.sold == before.machine.ledger.sold + bin.backlog.size
     and @machine.parts.get(name) is some(emptied)
     and emptied.backlog.is_empty()
+    and @machine.has_other_beads_of(before.machine, name, name)
     and @coins == before.coins + order.count * (order.purity - 40) / 10
     and @board.next_number == before.board.next_number
     and every other: Int {
