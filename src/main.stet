@@ -3,8 +3,12 @@ import cli
 import net
 import tasks
 import server/listener
-import ./room { Shared }
+import ./room { Room, Shared }
 import ./talk
+
+// Nothing acts on the workshop but a player's line, and nothing shakes it but the clock.
+claim never uses Room.act except [talk.respond]
+claim never uses Room.tick except [room.keep_shaking]
 
 type ShakeMillis = Int where 1 <= it <= 60_000
 

@@ -8,7 +8,7 @@ import ./machine { Refusal }
 import ./name { Name }
 import ./order { Shortfall }
 import ./play
-import ./room { Shared, news_added }
+import ./room { Room, Shared, news_added }
 import ./workshop { NoSuchOrder }
 
 const max_line_size = 400
@@ -57,6 +57,10 @@ pub fn handle_connection(edit connection: Connection) {
 type Reply = text(Text) | in_the_news | goodbye
 
 fn respond(player: Str, line: Str) -> Reply {
+  // A line is carried out once at most, and as just the action that it was read as.
+  claim shared_state.change.calls.size <= 1
+  claim before Room.act(_, _, _, action) { command.parse(line) returned :act(action) }
+
   match command.parse(line) {
     :act(action) =>
       :text(shared_state.change(Shared, (room, tx) => room.act(edit tx, player, action)))
