@@ -6,6 +6,31 @@ test "parts are built from their kind, name and setting" {
   expect parse("build bin jar") == :act(:build("jar", :bin))
 }
 
+test parse {
+  "connect a b"             => :act(:connect("a", :out, :part("b")))
+  "connect a through scrap" => :act(:connect("a", :through, :scrap))
+  "connect a over b"        => :act(:connect("a", :over, :part("b")))
+  "connect a roll b"        => :act(:connect("a", :roll, :part("b")))
+  "connect a slide b"       => :act(:connect("a", :slide, :part("b")))
+  "set a 4.5"               => :act(:set("a", "4.5"))
+  "knock a"                 => :act(:knock("a"))
+  "tip a b"                 => :act(:tip("a", :part("b")))
+  "tip a SCRAP"             => :act(:tip("a", :scrap))
+  "remove a"                => :act(:remove("a"))
+  "fill 12 a"               => :act(:fill(12, "a"))
+  "help"                    => :ask(:help)
+  "look"                    => :ask(:look)
+  "l"                       => :ask(:look)
+  "inspect a"               => :ask(:inspect("a"))
+  "look a"                  => :ask(:inspect("a"))
+  "orders"                  => :ask(:orders)
+  "sample a"                => :ask(:sample("a"))
+  "chart a length"          => :ask(:chart("a", :length))
+  "chart a width"           => :ask(:chart("a", :width))
+  "chart a thickness"       => :ask(:chart("a", :thickness))
+  "chart a roundness"       => :ask(:chart("a", :roundness))
+}
+
 test "a part that makes no sense is refused" {
   words = each(
     "sieve a",

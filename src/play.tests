@@ -1,6 +1,6 @@
 import ./bead { Bead, Color, Tenths }
 import ./device { Device, Luck, Outlet }
-import ./machine { Target }
+import ./machine { Part, Target }
 import ./name { Name }
 import ./study { Measure }
 
@@ -81,11 +81,38 @@ test "whatever players do, the beads add up and every part can be shown" (
   }
 }
 
-test "only knock, set and remove free a part's plugs" {
+fn clogged_workshop() -> Workshop {
   var workshop = Workshop(1)
   for step in opening + [:wait(31), :wait(31)] { take_step(edit workshop, step) }
+  expect workshop.machine.parts["a"].plugs.size > 1
+  workshop
+}
+
+test "a knock frees a part's plugs, and so does a new setting" {
+  var workshop = clogged_workshop()
+  before = copy workshop.machine.parts["a"]
+  (action, reply, side) = each(
+    (Action.knock("a"), "knocked {before.plugs.size} beads loose from a.", 28),
+    (Action.set("a", "4.5"), "set a to sieve 4.5.", 45),
+  )
+  expect act(edit workshop, action) == reply
+  expect workshop.machine.parts["a"]
+    == Part { device: :sieve(side), backlog: before.backlog + before.plugs, links: before.links }
+}
+
+test "a tip and a removal say how many beads went where" {
+  var workshop = Workshop(1)
+  _ = act(edit workshop, :build("mesh", :sieve(30)))
+  expect act(edit workshop, :tip("hopper", :part("mesh")))
+    == "tipped 40 beads from hopper into mesh, and had no room for 60 more."
+  for _ in 0..22 { _ = workshop.tick() }  // That leaves room for 8 in the hopper.
+  expect act(edit workshop, :remove("mesh"))
+    == "removed mesh, sending 8 beads to the hopper and 32 to the scrap."
+}
+
+test "only knock, set and remove free a part's plugs" {
+  var workshop = clogged_workshop()
   plugs = copy workshop.machine.parts["a"].plugs
-  expect not plugs.is_empty()
   action: Action = each(
     :connect("a", :through, :scrap),
     :connect("a", :over, :part("c")),
