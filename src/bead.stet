@@ -21,6 +21,8 @@ pub fn count_color(beads: [Bead], color: Color) -> Int { beads.count(bead => bea
 // Returns the color's share as a percentage. It's rounded down, so it never promises too much.
 pub fn purity(beads: [Bead], color: Color) -> Int {
   require not beads.is_empty()
+  spec wanted = beads.count(bead => bead.color == color)
+  claim result * beads.size <= wanted * 100 < (result + 1) * beads.size
 
   count_color(beads, color) * 100 / beads.size
 }

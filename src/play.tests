@@ -134,6 +134,8 @@ test "a newcomer is warned that an idle hopper holds an earlier delivery" {
   _ = workshop.tick()
   expect answer(workshop, question)
     .ends_with("earlier delivery. To clear them out: tip hopper scrap")
+  for _ in 0..50 { _ = workshop.tick() }  // Fresh beads spill, so the old ones are still there.
+  expect answer(workshop, question).contains("earlier delivery")
   _ = act(edit workshop, :tip("hopper", :scrap))
   for _ in 0..50 { _ = workshop.tick() }
   expect not answer(workshop, question).contains("earlier delivery")

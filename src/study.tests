@@ -36,3 +36,10 @@ test "a chart has a letter for each of the newest beads" (pile: List<Bead>, meas
   bars = chart(pile, measure).lines().filter_map(line => line.cut('|').1)
   expect bars.sum(bar => bar.size) == min(pile.size, chart_size)
 }
+
+test "a sample and a chart leave out the oldest beads" {
+  (old_one, new_one) = (beads[0], beads[1])
+  expect sample([old_one] + List.filled(12, new_one)).count("red") == 12
+  expect chart([old_one] + List.filled(100, new_one), :width).lines()[1..]
+    == ["    3.0-3.2 |{"R".repeat(100)}"]
+}

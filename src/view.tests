@@ -1,3 +1,5 @@
+import random
+
 test "the overview shows each part's load, where it leads, and what's in the way" {
   var workshop = Workshop(1)
   workshop.machine.build("mesh", :sieve(35))
@@ -33,4 +35,54 @@ test "an inspection shows a chute's backlog and a bin's purity" {
   _ = machine.tip("back", :part("jar"))
   expect inspection(machine, "jar")
     == "jar (bin) holds 4 beads.\n    3 red    75%\n    1 blue   25%"
+}
+
+test "plugs are counted and shown apart from the backlog, and slow the part down" {
+  var workshop = Workshop(1), rng = random.new(1)
+  edit works = workshop.machine
+  _ = works.tip("hopper", :scrap)
+  works.build("mesh", :sieve(30))
+  works.connect("mesh", :over, :scrap)
+  while works.parts["mesh"].plugs.size < 2 {
+    works.pour(Bead { length: 62, width: 31, thickness: 31, color: :green })
+    _ = works.tip("hopper", :part("mesh"))
+    works.shake(edit rng)
+  }
+
+  works.pour(Bead { length: 20, width: 20, thickness: 20, color: :red })
+  _ = works.tip("hopper", :part("mesh"))
+  expect inspection(works, "mesh") == """
+    mesh (sieve 3.0) has a backlog of 1 bead, and handles 9 a shake.
+        1 red   100%
+      through > NOWHERE
+      over > scrap
+    2 of its 12 holes are plugged, by:
+      color     length     width thickness roundness
+      green        6.2       3.1       3.1        50
+      green        6.2       3.1       3.1        50
+    """
+  expect overview(workshop).contains("3/40  through > NOWHERE, over > scrap, 2/12 plugged\n")
+  expect overview(workshop).contains(" poured = 3 in the works + ")
+}
+
+test "the overview shows a bin's purity, and accounts for its beads once they're sold" {
+  var workshop = Workshop(1)  // Order 1 is for 50 red at 85%.
+  _ = workshop.machine.tip("hopper", :scrap)
+  for color in List.filled(5, Color.blue) + List.filled(55, Color.red) {
+    workshop.machine.pour(Bead { length: 30, width: 30, thickness: 30, color })
+  }
+
+  workshop.machine.build("jar", :bin)
+  _ = workshop.machine.tip("hopper", :part("jar"))
+  expect overview(workshop).contains("60/200  91% red\n")
+  _ = workshop.fill(1, "jar")
+  expect overview(workshop).ends_with("160 poured = 0 in the works + 60 sold + 100 scrapped")
+}
+
+test "an order shows the time that's left" {
+  var workshop = Workshop(1)
+  due = workshop.board.orders[1].due
+  for _ in 0..100 { _ = workshop.tick() }
+  expect orders(workshop).lines()[1]
+    == "  1: Bozena wants 50 red at 85% purity, for 225 coins, within {due - 100} shakes"
 }
