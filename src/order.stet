@@ -49,6 +49,10 @@ pub fn Board.new() -> Board { Board {} }
 // Posts an order if there's room for one, and returns its number. Open orders differ in color.
 pub fn Board.post(edit self, now: Size, edit rng: Rng) -> Int? {
   claim @reopens_nothing_since(old self)
+  claim (result is none) == ((old @orders).size >= 3)
+  claim if result is some(number) {
+    @orders.get(number) is some(order) and 300 <= order.due - now <= 449
+  }
 
   if @orders.size >= open_order_count { return none }
   free_colors = Color.all.filter(color => not @orders.any((_, order) => order.color == color))

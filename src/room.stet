@@ -118,9 +118,9 @@ pub fn Room.take_news(edit self, player: Str) -> Text {
 test "a player who falls far behind is told, and gets the latest news" {
   var room = Room { workshop: Frozen.of(Workshop(1)) }, tx = Tx.for_test()
   expect room.join(edit tx, "ann")
-  for n in 1..=max_news + 3 { room.say(edit tx, "bob", "{n}") }
+  for n in 1..=256 + 3 { room.say(edit tx, "bob", "{n}") }
   news = room.take_news("ann")
   expect news.starts_with("* You missed 3 lines.\n<bob> 4\n<bob> 5\n")
-  expect news.ends_with("<bob> {max_news + 3}\n")
+  expect news.ends_with("<bob> 259\n")
   expect not room.has_news_for("ann")
 }
