@@ -121,7 +121,6 @@ fn Machine.downhill_from(self, top: Str) -> List<Text> {
 
   var reached: List<Text> = [top], next = 0
   while next < reached.size {
-    invariant 0 <= next <= reached.size and reached.has(top)
     invariant every name in reached { @parts.has(name) }
     invariant every i in 0..next {
       every to: Text {
@@ -222,8 +221,6 @@ pub fn Machine.shake(edit self, edit rng: Rng) {
 
   for at, (name, bead_count) in turns {
     invariant @keeps_links_and_plugs_of(start) and @has_layout_of(start)
-    invariant start.leads_to_scrap() or identical(@ledger, start.ledger)
-    invariant @ledger.arrived == start.ledger.arrived and @ledger.sold == start.ledger.sold
     invariant @is_one_step_from(start)
     invariant every sketch: Sketch {
       if start.looks_like(sketch) { @is_at(rng, sketch.after_turns(at, old rng)) }
@@ -237,7 +234,6 @@ pub fn Machine.shake(edit self, edit rng: Rng) {
       start.parts[turns[i].0].backlog.is_prefix_of(@parts[turns[i].0].backlog)
     }
 
-    prove every i in at + 1..turns.size { turns[i].0 != name }
     prove every sketch: Sketch {
       if start.looks_like(sketch) {
         at < sketch.names.size
@@ -249,7 +245,6 @@ pub fn Machine.shake(edit self, edit rng: Rng) {
 
     spec before = self
     @take_turn(name, bead_count, edit rng)
-    prove before.parts[name].backlog[..bead_count] == start.parts[name].backlog[..bead_count]
     prove @has_only_gained_from(before, start.parts[name], bead_count)
   }
 }

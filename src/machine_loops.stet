@@ -51,12 +51,15 @@ proof fn new_drop_makes_no_loop(
   prove every names: List<Text> { not is_endless_fall(after, names) } by {
     spec inside = names.filter(name => basin.has(name))
     prove not is_endless_fall(before, names) and not is_endless_fall(before, inside)
+
+    // A loop's parts in the basin already dropped into each other.
     prove if is_endless_fall(after, names) {
       every from in inside {
         any to in inside { drops(before, from, to) }
       }
     }
 
+    // So it has none there.
     prove if is_endless_fall(after, names) {
       every name in names { not basin.has(name) }
     }
@@ -75,5 +78,6 @@ proof fn no_new_drop_makes_no_loop(before: Map<Text, Part>, after: Map<Text, Par
 
   claim every_loop_has_a_chute(after)
 
+  // Nothing can drop into an empty basin, so this is the case with no new drop.
   new_drop_makes_no_loop(before, after, "", [])
 }
