@@ -403,10 +403,7 @@ pub fn Machine.tip(edit self, name: Str, target: Target) -> Int fails Refusal {
   claim if succeeds and target is :scrap { @parts[name].backlog.is_empty() }
 
   // The oldest beads go, whatever their color, until there are none left or there's no room.
-  claim if succeeds {
-    @has_moved(old self, name, result, target)
-      and (@parts[name].backlog.is_empty() or not @has_room(target))
-  }
+  claim if succeeds { @has_tipped(old self, name, result, target) }
 
   claim succeeds
     == ((old @parts).has(name) and (old self).has_place(target) and target != :part(name))

@@ -37,6 +37,19 @@ pub spec fn Machine.has_moved(
     and @ledger.sold == before.ledger.sold
 }
 
+// The same, where no more could have gone: the part has none left, or the target is full.
+pub spec fn Machine.has_tipped(
+  self,
+  before: Machine,
+  name: Str,
+  count: Int,
+  target: Target,
+) -> Bool {
+  @has_moved(before, name, count, target)
+    and (@parts[name].backlog.is_empty()
+      or (target is :part(to) and @parts.get(to) is some(receiver) and receiver.is_full()))
+}
+
 // Whether all that's happened is that a part's oldest bead has plugged one of its holes.
 spec fn Machine.has_plugged(self, before: Machine, name: Str) -> Bool {
   @has_layout_of(before)

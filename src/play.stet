@@ -31,7 +31,7 @@ pub spec fn trades_fairly(before: Workshop, action: Action, after: Workshop) -> 
 pub spec fn leaves_beads_be(before: Workshop, action: Action, after: Workshop) -> Bool {
   after.machine.ledger.arrived == before.machine.ledger.arrived and match action {
     :tip(name, target) => any count: Int {
-      after.machine.has_moved(before.machine, name, count, target)
+      after.machine.has_tipped(before.machine, name, count, target)
     }
     :remove(name) => after.machine.has_salvaged(before.machine, name)
     :fill(number, name) => after.has_filled(before, number, name)
