@@ -32,13 +32,25 @@ After a minute, `inspect reds` and `fill 1 reds`. Use `look` to see where beads 
 | bin | collects beads for an order | 200 | |
 
 ## How sure it is
-Proved:
-- No bead is duplicated or lost, however the parts are connected. Each one that was poured is in one part, or has left once, by being sold or scrapped, and the counts of those add up. Apart from fresh beads that spill from a full hopper, shaking scraps nothing unless an outlet leads to the scrap. No part holds more than its capacity.
-- A sieve or a slot picks `through` for a bead exactly when the bead fits with some face forward, and lands on an open hole. One that doesn't fit reaches no other part than the one that `over` leads to.
-- A bead's color makes no difference to which outlet a part picks for it.
-- A bead that fits never plugs a hole, and shaking never frees a plug.
-- Filling an order works exactly when it's open and the bin's beads meet its count and purity. Those very beads leave, and the order is paid and closed. A refused fill changes nothing, and the passing of time reopens no order.
+### Proved
+- **No bead is duplicated or lost,** however the parts are connected. Each one that was poured is in one part, or has left once, by being sold or scrapped, and the counts of those add up. Apart from fresh beads that spill from a full hopper, shaking scraps nothing unless an outlet leads to the scrap.
+- **A bead only goes through an opening that it fits.** A sieve or a slot picks `through` exactly when the bead fits with some face forward, and lands on an open hole. In a shake, whatever a part or the scrap gains comes by an outlet that leads there, and that the bead has the shape for. That holds for ramps too.
+- **A bead moves one step in a shake at most,** and only from the front of a part, as far back as its pace. The paces and capacities are those in the table, and no part holds more. Six beads are poured after each shake.
+- **No part sorts by color.** Take two machines that differ only in their beads' colors, and shake them with the same luck: every bead ends up in the same place in both. Pouring, tipping and removing take beads in their order until there's no room, whatever their color.
+- **A plug stays until its part is knocked, set or removed.** No other command frees one, and nor does time. A bead plugs a hole exactly when it's 0.1 or 0.2 mm too big, lands on an open one and has the luck to stick.
+- **Filling an order works exactly when it's open and the bin's beads meet its count and purity.** Those very beads leave, and that order alone is closed and paid, by the rule in NOTES.md. No other command sells a bead or pays a coin, and nor does time. No order reopens, and a new one is due in 300 to 449 shakes.
+- **Every loop has a chute,** only a chute feeds the hopper, and no outlet leads to a part that's gone.
+- **Commands do no more than that.** Only `tip`, `remove` and `fill` take a bead out of its part, and a refused command changes nothing. A line is carried out once at most, as the command that it was read as, and nothing else but the clock changes the works.
+- Purity is worked out as the color's share, rounded down.
+- No lookup or sum can fail in the code for beads, parts, the machine, deliveries and orders, short of a counter overflowing.
 
-Only tested: reading commands, the text of replies and charts, ramps, which near fits stick, the rule that loops need chutes, that a bead arrives where its outlet or a tip leads, how much an order pays, deliveries, that most orders can be filled in time, players who act at once or stop reading, and a full house of 200.
+### Only tested
+The proofs start at a command that has been read, and stop before its reply is worded. They take it on trust that Stet's shared state makes one change at a time, and undoes one that fails. These are only tested:
+- Reading commands, and the text of replies, inspections, charts and news.
+- That `build`, `connect`, `set` and `knock` take effect, and that commands other than `fill` are refused only when they should be. Random runs of the machine are compared, bead for bead, with a plain one that shares none of its rules.
+- That `set`, `knock`, `tip` and `remove` report the right numbers.
+- The time between shakes, the odds of landing on a plug or sticking, what's in a delivery, what orders ask for, that they expire and are replaced, and that most can be filled in time.
+- That no player can stop the works for the others: players who act at once, stop reading or send too much, the time limits, and a full house of 200.
 
-Checked at run time: indexes and arithmetic. A failure there would undo one command and end that player's connection, or skip one shake.
+### Checked at run time
+Counters, and the indexes and arithmetic in the rest of the code. A failure there would undo one command and end that player's connection, or skip one shake.
