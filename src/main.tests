@@ -105,6 +105,18 @@ test "when players tip the same bin at once, only one of them gets its beads" wi
   })
 }
 
+test "when two players set one sieve at once, the last that each hears is how it ended up"
+    with scenarios {
+  with_server(() => {
+    for i in 0..2 { join("p{i}") }
+    _ = send("p0", "build sieve mesh 1\n")
+    _ = send("p1", "")
+    heard = simulate(only: [], () => tasks.map_index(2, i => send("p{i}", "set mesh {i + 3}\n")))
+    setting = if send("p0", "inspect mesh\n").contains("(sieve 3.0)") { "3.0" } else { "4.0" }
+    for text in heard { expect text.ends_with("set mesh to sieve {setting}.\n") }
+  })
+}
+
 // With this seed, order 1 is for 50 red at 85%, and the red beads are the thickest.
 fn sort_out_reds(player: Str, bin: Str) {
   _ = send(player, "build bin {bin}\nbuild slot thin 3.1\nconnect thin through scrap\n")
