@@ -117,6 +117,40 @@ test "when two players set one sieve at once, the last that each hears is how it
   })
 }
 
+table Move | line: Str {
+  build    | "build bin jar"
+  remove   | "remove jar"
+  inspect  | "inspect jar"
+}
+
+// Reads what one player was sent, and checks that each line could follow those before it.
+fn check_story(text: Str) {
+  var has_jar = false
+  for line in text.lines() {
+    needs_jar = not line.contains("built jar") and line != "There's no part named jar."
+    expect (line, has_jar) == (line, needs_jar)
+    if line.contains("built jar") or line.contains("removed jar") { has_jar = not has_jar }
+  }
+}
+
+test "whatever players do at once, each is told of it in the order that it happened" (
+  plans: [[Move; 3]; 3],
+) with scenarios {
+  with_server(() => {
+    for i in 0..3 { join("p{i}") }
+    for i in 0..3 { _ = send("p{i}", "") }
+    heard = simulate(only: [], () => tasks.map_index(3, i => {
+      send("p{i}", plans[i].map(move => "{move.line}\n").join(""))
+    }))
+
+    for i, text in heard {
+      story = text + send("p{i}", "")
+      expect story.lines().count(line => not line.starts_with("* ")) == 3
+      check_story(story)
+    }
+  })
+}
+
 // With this seed, order 1 is for 50 red at 85%, and the red beads are the thickest.
 fn sort_out_reds(player: Str, bin: Str) {
   _ = send(player, "build bin {bin}\nbuild slot thin 3.1\nconnect thin through scrap\n")
