@@ -25,7 +25,7 @@
 - `remove` sends a part's beads to the hopper, and to the scrap once that's full. Outlets that led to it then lead nowhere.
 - Three orders of different colors are open. Each lasts 300 to 449 shakes, and is replaced by the next shake once it's filled or has expired. It pays count × (purity − 40) / 10 coins into a common till, however many extra beads were in the bin. Coins are only a score.
 - Purity is shown rounded down.
-- Anyone may change any part. Everyone else hears of each change, but not of a refusal.
+- Anyone may change any part. Everyone else hears of each change, but not of a refusal. Each player gets replies and news in the order that things happened.
 - Commands and names ignore case. A player's name is free again once they leave.
 - There's room for 32 parts, counting the hopper, and 200 players. A line of over 400 bytes ends its connection, and so does 5 minutes' silence partway through a line, or a minute's before giving a name.
 - A player who falls more than 256 lines behind the news skips ahead, and is told how many they missed. One who reads nothing for a minute while output is waiting is disconnected.

@@ -37,6 +37,10 @@ pub fn handle_connection(edit connection: Connection) {
   loop {
     line = next_line(edit connection, visit.player)
     if line.is_blank() { continue }
+
+    // News can come in along with the line, and has to go out before the reply. Nothing may wait
+    // between taking it and responding, or another player could act in between.
+    news = take_news(visit.player)
     reply = respond(visit.player, line) catch e {
       match e {
         Misread(misread) => Reply.text(misread.advice)
@@ -46,6 +50,7 @@ pub fn handle_connection(edit connection: Connection) {
       }
     }
 
+    connection.send(news)
     match reply {
       :text(text) => connection.send("{text}\n")
       :in_the_news => {}
@@ -77,7 +82,7 @@ fn respond(player: Str, line: Str) -> Reply {
 // Waits for the player's next line, and sends them the news meanwhile.
 fn next_line(edit connection: Connection, player: Str) -> Text {
   loop {
-    connection.send(shared_state.change(Shared, (room, _) => room.take_news(player)))
+    connection.send(take_news(player))
     connection.mark_idle()  // A shutdown doesn't wait for a connection that is between commands.
     line = connection.read_line_or(
       max_line_size,
@@ -86,6 +91,10 @@ fn next_line(edit connection: Connection, player: Str) -> Text {
     ) else continue
     return line.utf8_lossy()
   }
+}
+
+fn take_news(player: Str) -> Text {
+  shared_state.change(Shared, (room, _) => room.take_news(player))
 }
 
 fn sign_in(edit connection: Connection) -> Visit {
