@@ -34,6 +34,14 @@ test "a new delivery comes every 600 shakes" {
   expect workshop.delivery != first
 }
 
+test "a seed's second delivery is the same, whether or not the machine ran" {
+  var idle = Workshop(1), busy = Workshop(1)
+  busy.machine.connect("hopper", :out, :scrap)
+  _ = idle.run(600)
+  _ = busy.run(600)
+  expect busy.delivery == idle.delivery
+}
+
 test "a clog and a full bin are each announced once" {
   var workshop = Workshop(1)
   workshop.machine.build("mesh", :sieve(28))
