@@ -81,6 +81,46 @@ test "whatever players do, the beads add up and every part can be shown" (
   }
 }
 
+// Clears the floor, and returns the beads that pour in the next few shakes.
+fn next_beads(take workshop: Workshop) -> List<Bead> {
+  for name in workshop.machine.parts.keys() {
+    if name != "hopper" { _ = act(edit workshop, :remove(name)) }
+  }
+
+  _ = act(edit workshop, :connect("hopper", :out, :scrap))
+  _ = act(edit workshop, :tip("hopper", :scrap))
+  var beads = List<Bead>()
+  for _ in 0..3 {
+    _ = workshop.tick()
+    beads.extend(workshop.machine.parts["hopper"].backlog)
+  }
+
+  beads
+}
+
+test "whatever players do, a seed pours the same beads" (seed: u64, steps: List<Step>) {
+  var idle = Workshop(seed), busy = Workshop(seed)
+  for step in opening + steps { take_step(edit busy, step) }
+
+  // Filling an order brings the next one forward.
+  (number, order) = busy.board.orders.map((number, order) => (number, copy order))[0]
+  _ = act(edit busy, :build("jar", :bin))
+  _ = act(edit busy, :tip("hopper", :scrap))
+  for _ in 0..order.count {
+    busy.machine.pour(Bead { length: 30, width: 30, thickness: 30, color: order.color })
+  }
+
+  _ = act(edit busy, :tip("hopper", :part("jar")))
+  _ = act(edit busy, :fill(number, "jar"))
+
+  for shake_count in [0, 600] {
+    for _ in 0..shake_count { _ = busy.tick() }
+    while idle.now < busy.now { _ = idle.tick() }
+    beads = next_beads(busy)
+    expect beads.size == 3 * 6 and beads == next_beads(idle)
+  }
+}
+
 fn clogged_workshop() -> Workshop {
   var workshop = Workshop(1)
   for step in opening + [:wait(31), :wait(31)] { take_step(edit workshop, step) }
