@@ -9,12 +9,12 @@ Mixed glass beads pour into a hopper. Everyone connects sieves, slots, ramps, re
     stet build
     tmp/main --listen 127.0.0.1:9000 --seed 1
 
-Connect with `nc 127.0.0.1 9000` or telnet, give a name, and type `help`. `--seed` repeats the same deliveries, and without it they're random. `--shake-ms` sets the time between shakes, which is 1000. There are no passwords, and nothing is saved.
+Connect with `nc 127.0.0.1 9000` or telnet, give a name, and type `help`. `--seed` repeats the same deliveries and first orders, whatever the players do, and without it they're random. `--shake-ms` sets the time between shakes, which is 1000. There are no passwords, and nothing is saved.
 
 ## Playing
 With that seed, `orders` shows that order 1 wants 50 red beads at 85% purity, and `chart hopper thickness` shows that the red ones are the thickest. So:
 
-    build slot thin 3.1
+    build slot thin 3.0
     build bin reds
     connect thin through scrap
     connect thin over reds

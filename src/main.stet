@@ -15,7 +15,7 @@ type ShakeMillis = Int where 1 <= it <= 60_000
 data Options is cli.Cli {
   listen: net.Address,           // where players connect
   shake_ms: ShakeMillis = 1000,  // the time between shakes
-  seed: u64?,                    // repeats the same deliveries and luck
+  seed: u64?,                    // repeats the same deliveries and first orders
 }
 
 // The exit code is 2 for a bad option, and 1 for any other failure.

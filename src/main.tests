@@ -153,7 +153,7 @@ test "whatever players do at once, each is told of it in the order that it happe
 
 // With this seed, order 1 is for 50 red at 85%, and the red beads are the thickest.
 fn sort_out_reds(player: Str, bin: Str) {
-  _ = send(player, "build bin {bin}\nbuild slot thin 3.1\nconnect thin through scrap\n")
+  _ = send(player, "build bin {bin}\nbuild slot thin 3.0\nconnect thin through scrap\n")
   _ = send(player, "connect thin over {bin}\nconnect hopper thin\n")
   wait(60s)
 }

@@ -19,7 +19,10 @@ pub type Workshop {
   delivery: Delivery,
   fresh_count: Int = 0,  // how many of this delivery's beads have got into the hopper
   last_spill: Int? = none,
-  rng: Rng,
+
+  // How much luck gets used depends on the players, so deliveries have a stream of their own.
+  supply: Rng,
+  luck: Rng,
 }
   // Only filling an order pays, and no order ever reopens.
   claim every method except [fill] { @coins == old @coins }
@@ -34,11 +37,13 @@ pub type Event =
   | order_expired(number: Int)
 
 pub fn Workshop.new(seed: u64) -> Workshop {
-  var rng = random.new(seed)
-  delivery = Delivery(edit rng)
-  var workshop = Workshop { delivery, rng }
+  var supply = random.stream(seed, 0)
+  delivery = Delivery(edit supply)
+  var workshop = Workshop { delivery, supply, luck: random.stream(seed, 1) }
   _ = workshop.pour(first_load)
-  _ = workshop.renew_orders()
+
+  // The first orders come with the first delivery, before anyone can play.
+  while workshop.board.post(0, edit workshop.supply) is not none {}
   workshop
 }
 
@@ -67,10 +72,10 @@ pub fn Workshop.tick(edit self) -> List<Event> {
 
   @now += 1
   before = @warnings()
-  @machine.shake(edit @rng)
+  @machine.shake(edit @luck)
   var events = @warnings().filter(warning => not before.has(warning))
   if @now % shakes_per_delivery == 0 {
-    @delivery = Delivery(edit @rng)
+    @delivery = Delivery(edit @supply)
     @fresh_count = 0
     events.push(:new_delivery(@delivery_number()))
   }
@@ -86,7 +91,7 @@ pub fn Workshop.tick(edit self) -> List<Event> {
 
 fn Workshop.renew_orders(edit self) -> List<Event> {
   var events = @board.expire(@now).map(number => Event.order_expired(number))
-  while @board.post(@now, edit @rng) is some(number) {
+  while @board.post(@now, edit @luck) is some(number) {
     events.push(:order_posted(number, @board.orders[number]))
   }
 
@@ -101,7 +106,7 @@ fn Workshop.pour(edit self, bead_count: Size) -> Int {
   for done in 0..bead_count {
     invariant @machine.has_taken_in(old @machine, done)
 
-    @machine.pour(@delivery.next_bead(edit @rng))
+    @machine.pour(@delivery.next_bead(edit @supply))
   }
 
   spilled = @machine.ledger.scrapped - scrapped
