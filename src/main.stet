@@ -3,12 +3,20 @@ import cli
 import net
 import tasks
 import server/listener
+import ./play
 import ./room { Room, Shared }
 import ./talk
+import ./workshop { Workshop }
 
 // Nothing acts on the workshop but a player's line, and nothing shakes it but the clock.
 claim never uses Room.act except [talk.respond]
+claim never uses talk.respond except [talk.serve_line]
 claim never uses Room.tick except [room.keep_shaking]
+
+// Nothing goes around those two, or swaps the workshop for a new one.
+claim never uses play.act except [Room.act]
+claim never uses Workshop.tick except [Room.tick]
+claim never uses Workshop.new except [room.new]
 
 type ShakeMillis = Int where 1 <= it <= 60_000
 
@@ -20,6 +28,8 @@ data Options is cli.Cli {
 
 // The exit code is 2 for a bad option, and 1 for any other failure.
 fn main() {
+  claim room.new.calls.size <= 1
+
   Options { listen: address, shake_ms, seed } = cli.read<Options>("beadworks")
   with Shared = room.new(seed else Random.bytes(8).load_le64(0)) {
     has_listened = listener.serve(

@@ -52,7 +52,11 @@ pub fn keep_shaking(interval: Duration) {
 
 fn Room.tick(edit self, edit tx: Tx) {
   claim @workshop.has_only_run_since(old @workshop)
+
+  // One shake passes, and the workshop changes in no other way.
   claim Workshop.tick.calls.size == 1
+  claim before Workshop.tick(workshop) { identical(workshop, old @workshop) }
+  claim every Workshop.tick(workshop) returned _ { identical(@workshop, workshop) }
 
   for event in @workshop.edit_value(workshop => workshop.tick()) {
     @announce(edit tx, "* {view.event_text(event)}")
@@ -80,6 +84,12 @@ pub fn Room.say(edit self, edit tx: Tx, player: Str, message: Str) {
 
 // Returns the player's reply, and tells the others.
 pub fn Room.act(edit self, edit tx: Tx, player: Str, action: Action) -> Text {
+  // The action is carried out once, and the workshop changes in no other way.
+  claim play.act.calls.size == 1
+  claim before play.act(workshop, done) { identical(workshop, old @workshop) and done == action }
+  claim every play.act(workshop, _) returned _ { succeeds and identical(@workshop, workshop) }
+  claim if action is :fill(number, name) and (old @workshop).can_fill(number, name) { succeeds }
+
   claim if succeeds { play.keeps_plugs(old @workshop, action, @workshop) }
   claim if succeeds { play.trades_fairly(old @workshop, action, @workshop) }
   claim if succeeds { play.leaves_beads_be(old @workshop, action, @workshop) }

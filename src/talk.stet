@@ -34,29 +34,34 @@ pub fn handle_connection(edit connection: Connection) {
     "Hello, {visit.player}. Type help to learn the trade, or look to see the machine.\n"
   )
   connection.idle_timeout = forever  // A player may just watch. TCP keepalive drops a dead one.
-  loop {
-    line = next_line(edit connection, visit.player)
-    if line.is_blank() { continue }
+  while serve_line(edit connection, visit.player) {}
+  connection.send("Goodbye.\n")
+}
 
-    // News can come in along with the line, and has to go out before the reply. Nothing may wait
-    // between taking it and responding, or another player could act in between.
-    news = take_news(visit.player)
-    reply = respond(visit.player, line) catch e {
-      match e {
-        Misread(misread) => Reply.text(misread.advice)
-        Refusal(refusal) => Reply.text(play.refusal_text(refusal))
-        Shortfall(shortfall) => Reply.text(play.shortfall_text(shortfall))
-        NoSuchOrder(missing) => Reply.text("Order {missing.number} isn't open.")
-      }
-    }
+// Answers the player's next line. Returns false if they quit.
+fn serve_line(edit connection: Connection, player: Str) -> Bool {
+  // Each line that's read gets one response at most.
+  claim respond.calls.size <= 1
+  claim before respond(_, line) { last next_line returned read_line and read_line == line }
 
-    connection.send(news)
-    match reply {
-      :text(text) => connection.send("{text}\n")
-      :in_the_news => {}
-      :goodbye => return connection.send("Goodbye.\n")
+  line = next_line(edit connection, player)
+  if line.is_blank() { return true }
+
+  // News can come in along with the line, and has to go out before the reply. Nothing may wait
+  // between taking it and responding, or another player could act in between.
+  news = take_news(player)
+  reply = respond(player, line) catch e {
+    match e {
+      Misread(misread) => Reply.text(misread.advice)
+      Refusal(refusal) => Reply.text(play.refusal_text(refusal))
+      Shortfall(shortfall) => Reply.text(play.shortfall_text(shortfall))
+      NoSuchOrder(missing) => Reply.text("Order {missing.number} isn't open.")
     }
   }
+
+  connection.send(news)
+  if reply is :text(text) { connection.send("{text}\n") }
+  reply is not :goodbye
 }
 
 type Reply = text(Text) | in_the_news | goodbye
