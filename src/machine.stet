@@ -157,6 +157,7 @@ pub fn Machine.has_room(self, target: Target) -> Bool {
 // Adds a new bead to the hopper. If that's full, the bead spills into the scrap.
 pub fn Machine.pour(edit self, bead: Bead) {
   claim @ledger.arrived == old @ledger.arrived + [bead]
+  claim @has_taken_in(old self, 1) and @has_only_filled_hopper_of(old self)
 
   // Whatever its color, it spills exactly when the hopper is full.
   spec before = (old @parts)[hopper]

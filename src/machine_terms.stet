@@ -156,10 +156,25 @@ spec fn Machine.nothing_leads_to(self, name: Str) -> Bool {
   }
 }
 
-// Whether `count` more beads have been poured, none has been sold, and no plug has come loose.
+// Whether `count` more beads have been poured, none has been sold, no part has been changed and no
+// plug has come loose.
 pub spec fn Machine.has_taken_in(self, before: Machine, count: Int) -> Bool {
   @keeps_links_and_plugs_of(before)
+    and @has_layout_of(before)
     and @ledger.sold == before.ledger.sold
     and before.ledger.arrived.is_prefix_of(@ledger.arrived)
     and @ledger.poured == before.ledger.poured + count
+}
+
+// Whether every bead is where it was, and any new ones are at the end of the hopper's line.
+pub spec fn Machine.has_only_filled_hopper_of(self, before: Machine) -> Bool {
+  every name, part in before.parts {
+    @parts.has(name)
+      and @parts[name].plugs == part.plugs
+      and if name == hopper {
+        part.backlog.is_prefix_of(@parts[name].backlog)
+      } else {
+        @parts[name].backlog == part.backlog
+      }
+  }
 }

@@ -44,6 +44,15 @@ pub spec fn Board.reopens_nothing_since(self, before: Board) -> Bool {
     and every number, _ in @orders { before.orders.has(number) or number >= before.next_number }
 }
 
+// Whether each order that was open, and isn't due yet, is still open on the same terms.
+pub spec fn Board.keeps_orders_of(self, before: Board, now: Int) -> Bool {
+  every number, order in before.orders { order.due <= now or @orders.get(number) == order }
+}
+
+pub spec fn Board.has_nothing_due(self, now: Int) -> Bool {
+  every _, order in @orders { order.due > now }
+}
+
 pub fn Board.new() -> Board { Board {} }
 
 // Posts an order if there's room for one, and returns its number. Open orders differ in color.

@@ -26,6 +26,7 @@ pub type Workshop {
 }
   // Only filling an order pays, and no order ever reopens.
   claim every method except [fill] { @coins == old @coins }
+  claim every method except [tick] { @now == old @now }
   claim every method { @board.reopens_nothing_since(old @board) }
 
 pub type Event =
@@ -53,12 +54,16 @@ pub fn Workshop.shakes_to_next_delivery(self) -> Int {
   shakes_per_delivery - @now % shakes_per_delivery
 }
 
-// Whether six beads were poured, no plug came loose, nothing was sold or paid and no order
-// reopened.
+// Whether one shake has passed, in which six beads were poured, no part was changed, no plug came
+// loose and nothing was sold or paid. Just the orders that were due have closed, and none reopened.
 pub spec fn Workshop.has_only_run_since(self, before: Workshop) -> Bool {
-  @machine.has_taken_in(before.machine, 6)
+  @now == before.now + 1
+    and @machine.has_taken_in(before.machine, 6)
     and @coins == before.coins
     and @board.reopens_nothing_since(before.board)
+    and @board.keeps_orders_of(before.board, @now)
+    and @board.has_nothing_due(@now)
+    and @board.orders.size >= 3
 }
 
 // Lets one shake pass. Fresh beads are poured last, so returned leftovers can crowd them out.
@@ -69,6 +74,8 @@ pub fn Workshop.tick(edit self) -> List<Event> {
   claim Machine.shake.calls.size == 1
   claim before Machine.pour(_, _) { Machine.shake called }
   claim never uses Machine.move_first except [Machine.shake]
+  claim before Machine.shake(machine, _) { identical(machine, old @machine) }
+  claim every Machine.shake(shaken, _) returned _ { @machine.has_only_filled_hopper_of(shaken) }
 
   @now += 1
   before = @warnings()
@@ -90,6 +97,9 @@ pub fn Workshop.tick(edit self) -> List<Event> {
 }
 
 fn Workshop.renew_orders(edit self) -> List<Event> {
+  claim @board.keeps_orders_of(old @board, @now) and @board.has_nothing_due(@now)
+  claim @board.orders.size >= 3
+
   var events = @board.expire(@now).map(number => Event.order_expired(number))
   while @board.post(@now, edit @luck) is some(number) {
     events.push(:order_posted(number, @board.orders[number]))
@@ -101,10 +111,12 @@ fn Workshop.renew_orders(edit self) -> List<Event> {
 // Returns how many of the beads spilled.
 fn Workshop.pour(edit self, bead_count: Size) -> Int {
   claim @machine.has_taken_in(old @machine, bead_count)
+  claim @machine.has_only_filled_hopper_of(old @machine)
 
   scrapped = @machine.ledger.scrapped
   for done in 0..bead_count {
     invariant @machine.has_taken_in(old @machine, done)
+    invariant @machine.has_only_filled_hopper_of(old @machine)
 
     @machine.pour(@delivery.next_bead(edit @supply))
   }
