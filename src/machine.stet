@@ -90,6 +90,8 @@ pub fn Machine.part(self, name: Str) -> read Part fails Refusal {
 }
 
 pub fn Machine.build(edit self, name: Name, device: Device) fails Refusal {
+  claim if succeeds { @has_fitted(old self, name, device) }
+
   if @parts.has(name) { fail Refusal.name_taken(name) }
   if @parts.size >= max_parts { fail Refusal.too_many_parts }
   @parts[name] = Part { device }
@@ -97,6 +99,8 @@ pub fn Machine.build(edit self, name: Name, device: Device) fails Refusal {
 
 // Leads an outlet to a target, in place of where it led before.
 pub fn Machine.connect(edit self, name: Str, outlet: Outlet, target: Target) fails Refusal {
+  claim if succeeds { @has_connected(old self, name, outlet, target) }
+
   source = @part(name).device
   if not source.outlets().has(outlet) { fail Refusal.no_such_outlet(name, source.outlets()) }
   if target is :part(receiver) {
@@ -390,6 +394,8 @@ fn Machine.loosen_plugs(edit self, name: Str) -> Int {
 
 // Gives a part a new size or angle. A new mesh has no plugs, so the old one's come loose.
 pub fn Machine.adjust(edit self, name: Str, device: Device) fails Refusal {
+  claim if succeeds { @has_fitted(old self, name, device) }
+
   if kind_name(@part(name).device) != kind_name(device) { fail Refusal.not_adjustable(name) }
   _ = @loosen_plugs(name)
   @parts[name].device = device
@@ -433,6 +439,7 @@ pub data Salvage { returned: Int, scrapped: Int }
 pub fn Machine.remove(edit self, name: Str) -> Salvage fails Refusal {
   claim succeeds == ((old @parts).has(name) and (old @parts)[name].device is not :hopper)
   claim if succeeds { @has_salvaged(old self, name) and not @parts.has(name) }
+  claim if succeeds { @has_taken_out(old self, name) }
   claim every other: Text { other == name or @has_plugs_of(old self, other) }
   claim @ledger.arrived == old @ledger.arrived and @ledger.sold == old @ledger.sold
   claim if fails { identical(self, old self) }
@@ -446,7 +453,7 @@ pub fn Machine.remove(edit self, name: Str) -> Salvage fails Refusal {
 
 fn Machine.empty_out(edit self, name: Str) -> Salvage fails Refusal {
   proved require @parts.has(name) and name != hopper
-  claim succeeds and @has_salvaged(old self, name)
+  claim succeeds and @has_salvaged(old self, name) and @has_layout_of(old self)
   claim @parts.has(name) and @parts[name].backlog.is_empty() and @parts[name].plugs.is_empty()
   claim every other: Text { other == name or @has_plugs_of(old self, other) }
   claim @ledger.arrived == old @ledger.arrived and @ledger.sold == old @ledger.sold
@@ -460,10 +467,12 @@ fn Machine.empty_out(edit self, name: Str) -> Salvage fails Refusal {
 
 fn Machine.disconnect_all(edit self, receiver: Str) {
   claim @has_contents_of(old self) and @nothing_leads_to(receiver)
+  claim @has_only_unhooked(old self, receiver)
 
   names = @parts.keys()
   for at, name in names {
     invariant @parts.keys() == names and @has_contents_of(old self)
+    invariant @has_only_unhooked(old self, receiver)
     invariant every done in names[..at] {
       every _, target in @parts[done].links { target != :part(receiver) }
     }
@@ -479,6 +488,7 @@ fn Machine.take_out(edit self, name: Str) {
   proved require name != hopper and @nothing_leads_to(name)
   claim every other: Text { other == name or @has_plugs_of(old self, other) }
   claim @has_other_beads_of(old self, name, name) and not @parts.has(name)
+  claim @has_taken_out(old self, name)
 
   @parts.retain((other, _) => other != name)
   prove every other: Text {
@@ -492,6 +502,7 @@ fn Machine.take_out(edit self, name: Str) {
 
 fn Machine.disconnect(edit self, name: Str, receiver: Str) {
   proved require @parts.has(name)
+  claim @has_only_unhooked(old self, receiver)
 
   @parts[name].links.retain((_, target) => target != :part(receiver))
 }

@@ -178,3 +178,72 @@ pub spec fn Machine.has_only_filled_hopper_of(self, before: Machine) -> Bool {
       }
   }
 }
+
+spec fn Machine.device_of(self, name: Str) -> Device? { @parts.get(name)?.device }
+
+spec fn Machine.link_of(self, name: Str, outlet: Outlet) -> Target? {
+  (try @parts.get(name)).links.get(outlet)
+}
+
+// Whether this part is now that device, or is gone for none, and every other is what it was.
+spec fn Machine.has_devices_of(self, before: Machine, name: Str, device: Device?) -> Bool {
+  every other: Text {
+    @device_of(other) == if other == name { device } else { before.device_of(other) }
+  }
+}
+
+// Whether one part is new or has a new setting, and every outlet leads where it did.
+pub spec fn Machine.has_fitted(self, before: Machine, name: Str, device: Device) -> Bool {
+  @has_devices_of(before, name, device) and every other: Text {
+    every outlet: Outlet { @link_of(other, outlet) == before.link_of(other, outlet) }
+  }
+}
+
+// Whether one outlet now leads to the target, and every other leads where it did.
+pub spec fn Machine.has_connected(
+  self,
+  before: Machine,
+  name: Str,
+  outlet: Outlet,
+  target: Target,
+) -> Bool {
+  @has_devices_of(before, name, before.device_of(name)) and every other: Text {
+    every each_outlet: Outlet {
+      @link_of(other, each_outlet)
+        == if other == name and each_outlet == outlet {
+          target
+        } else {
+          before.link_of(other, each_outlet)
+        }
+    }
+  }
+}
+
+// Whether one part is gone, along with just the connections from it and to it.
+pub spec fn Machine.has_taken_out(self, before: Machine, name: Str) -> Bool {
+  @has_devices_of(before, name, none) and @has_cut_off(before, name)
+}
+
+spec fn Machine.has_cut_off(self, before: Machine, name: Str) -> Bool {
+  every other: Text {
+    every outlet: Outlet {
+      other == name
+        or @link_of(other, outlet)
+          == if before.link_of(other, outlet) == :part(name) {
+            none
+          } else {
+            before.link_of(other, outlet)
+          }
+    }
+  }
+}
+
+// Whether all that's changed in the layout is that outlets that led to this part may lead nowhere.
+spec fn Machine.has_only_unhooked(self, before: Machine, name: Str) -> Bool {
+  every other: Text {
+    @device_of(other) == before.device_of(other) and every outlet: Outlet {
+      @link_of(other, outlet) == before.link_of(other, outlet)
+        or (@link_of(other, outlet) is none and before.link_of(other, outlet) == :part(name))
+    }
+  }
+}

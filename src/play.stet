@@ -2,7 +2,7 @@
 import ./command { Action, Question }
 import ./device { kind_name }
 import ./help
-import ./machine { Refusal, max_parts }
+import ./machine { Machine, Refusal, max_parts }
 import ./order { Shortfall }
 import ./study
 import ./view { device_text, target_text }
@@ -39,11 +39,39 @@ pub spec fn leaves_beads_be(before: Workshop, action: Action, after: Workshop) -
   }
 }
 
+// Whether the parts, their settings and their connections have changed just as was asked.
+pub spec fn changes_layout_as_asked(before: Machine, action: Action, after: Machine) -> Bool {
+  match action {
+    :build(name, device) => not before.parts.has(name) and after.has_fitted(before, name, device)
+    :connect(name, outlet, target) => after.has_connected(before, name, outlet, target)
+    :set(name, _) =>
+      after.parts.get(name) is some(part) and after.has_fitted(before, name, part.device)
+    :remove(name) => after.has_taken_out(before, name)
+    :knock(_) | :tip(_, _) | :fill(_, _) => after.has_layout_of(before)
+  }
+}
+
 // Returns what was done, in words that follow "You" or the player's name.
 pub fn act(edit workshop: Workshop, action: Action) -> Text {
   claim if succeeds { keeps_plugs(old workshop, action, workshop) }
   claim if succeeds { trades_fairly(old workshop, action, workshop) }
   claim if succeeds { leaves_beads_be(old workshop, action, workshop) }
+  claim if succeeds {
+    changes_layout_as_asked(old workshop.machine, action, workshop.machine)
+  }
+
+  claim if succeeds and action is :knock(name) | :set(name, _) {
+    workshop.machine.parts.get(name) is some(part) and part.plugs.is_empty()
+  }
+
+  // A part that's set becomes the device that its setting was read as.
+  claim if succeeds and action is :set(_, _) { command.parse_device returned _ }
+  claim every command.parse_device(_, text) returned device {
+    action is :set(name, setting)
+      and text == setting
+      and if succeeds { workshop.machine.parts[name].device == device }
+  }
+
   claim if action is :fill(number, name) and (old workshop).can_fill(number, name) { succeeds }
   claim if fails { identical(workshop, old workshop) }
 
