@@ -133,6 +133,15 @@ test "a bead waits at an outlet that leads nowhere, and holds up the others" {
   expect machine.parts["mesh"].backlog == [large, small] and machine.ledger.scrapped == 1
 }
 
+test "a bead that waits lands on a hole afresh at each shake" {
+  var machine = clogged_line()
+  for _ in 0..200 { machine.pour(small) }
+  expect machine.tip(hopper, :part("fines")) == 200
+  machine.pour(small)
+  machine.run(200)
+  expect machine.parts["rest"].backlog.last() == small
+}
+
 test "a full bin backs the line up, until the hopper spills" {
   var machine = sieve_line()
   machine.run(450, [large])

@@ -85,6 +85,16 @@ test "players work on one machine, and hear what the others do" with scenarios {
       ("inspect jar", "There's no part named jar."),
       ("sample fine", "There's nothing to sample."),
       ("chart fine color", "You can chart length, width, thickness or roundness."),
+      ("build bin fine", "There's already a part named fine."),
+      ("build bin scrap", "The name scrap is taken."),
+      (
+        "connect fine through hopper",
+        "Beads don't fall uphill. It takes a chute to feed the hopper or close a loop.",
+      ),
+      ("connect fine under scrap", "The outlets are out, through, over, roll and slide."),
+      ("remove hopper", "The hopper is bolted down."),
+      ("knock hopper", "hopper has no holes to plug."),
+      ("tip fine fine", "You can't tip a part into itself."),
       ("knock fine", "You knocked 0 beads loose from fine."),
       ("remove fine", "You removed fine, sending 0 beads to the hopper and 0 to the scrap."),
     ] {

@@ -150,6 +150,8 @@ test "a tip and a removal say how many beads went where" {
     == "removed mesh, sending 8 beads to the hopper and 32 to the scrap."
 }
 
+expect refusal_text(:no_such_outlet("jar", [])) == "jar has no outlet, but you can tip it."
+
 test "only knock, set and remove free a part's plugs" {
   var workshop = clogged_workshop()
   plugs = copy workshop.machine.parts["a"].plugs

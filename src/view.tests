@@ -86,3 +86,10 @@ test "an order shows the time that's left" {
   expect orders(workshop).lines()[1]
     == "  1: Bozena wants 50 red at 85% purity, for 225 coins, within {due - 100} shakes"
 }
+
+test event_text {
+  :new_delivery(2)  => "Delivery 2 starts to pour, with new shapes for every color."
+  :clogging("mesh") => "Half of the holes in mesh are plugged. Someone should knock it."
+  :bin_full("jar")  => "The bin jar is full."
+  :order_expired(3) => "Order 3 ran out of time."
+}
