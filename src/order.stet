@@ -49,6 +49,11 @@ pub spec fn Board.keeps_orders_of(self, before: Board, now: Int) -> Bool {
   every number, order in before.orders { order.due <= now or @orders.get(number) == order }
 }
 
+// Whether each order that wasn't open before is due in 300 to 449 shakes.
+pub spec fn Board.allows_time_since(self, before: Board, now: Int) -> Bool {
+  every number, order in @orders { before.orders.has(number) or 300 <= order.due - now <= 449 }
+}
+
 pub spec fn Board.has_nothing_due(self, now: Int) -> Bool {
   every _, order in @orders { order.due > now }
 }

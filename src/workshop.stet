@@ -38,6 +38,8 @@ pub type Event =
   | order_expired(number: Int)
 
 pub fn Workshop.new(seed: u64) -> Workshop {
+  claim every _, order in result.board.orders { 300 <= order.due - result.now <= 449 }
+
   var supply = random.stream(seed, 0)
   delivery = Delivery(edit supply)
   var workshop = Workshop { delivery, supply, luck: random.stream(seed, 1) }
@@ -64,6 +66,7 @@ pub spec fn Workshop.has_only_run_since(self, before: Workshop) -> Bool {
     and @board.keeps_orders_of(before.board, @now)
     and @board.has_nothing_due(@now)
     and @board.orders.size >= 3
+    and @board.allows_time_since(before.board, @now)
 }
 
 // Lets one shake pass. Fresh beads are poured last, so returned leftovers can crowd them out.
@@ -98,7 +101,7 @@ pub fn Workshop.tick(edit self) -> List<Event> {
 
 fn Workshop.renew_orders(edit self) -> List<Event> {
   claim @board.keeps_orders_of(old @board, @now) and @board.has_nothing_due(@now)
-  claim @board.orders.size >= 3
+  claim @board.orders.size >= 3 and @board.allows_time_since(old @board, @now)
 
   var events = @board.expire(@now).map(number => Event.order_expired(number))
   while @board.post(@now, edit @luck) is some(number) {
