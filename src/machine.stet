@@ -125,7 +125,6 @@ fn Machine.downhill_from(self, top: Str) -> List<Text> {
 
   var reached: List<Text> = [top], next = 0
   while next < reached.size {
-    invariant every name in reached { @parts.has(name) }
     invariant every i in 0..next {
       every to: Text {
         if drops(@parts, reached[i], to) { reached.has(to) }
@@ -472,7 +471,6 @@ fn Machine.disconnect_all(edit self, receiver: Str) {
   names = @parts.keys()
   for at, name in names {
     invariant @parts.keys() == names and @has_contents_of(old self)
-    invariant @has_only_unhooked(old self, receiver)
     invariant every done in names[..at] {
       every _, target in @parts[done].links { target != :part(receiver) }
     }

@@ -50,6 +50,8 @@ proof fn new_drop_makes_no_loop(
 
   prove every names: List<Text> { not is_endless_fall(after, names) } by {
     spec inside = names.filter(name => basin.has(name))
+
+    // Neither these parts nor those in the basin were a loop before.
     prove not is_endless_fall(before, names) and not is_endless_fall(before, inside)
 
     // A loop's parts in the basin already dropped into each other.
