@@ -11,6 +11,8 @@ Mixed glass beads pour into a hopper. Everyone connects sieves, slots, ramps, re
 
 Connect with `nc 127.0.0.1 9000` or telnet, give a name, and type `help`. `--seed` repeats the same deliveries and first orders, whatever the players do, and without it they're random. `--shake-ms` sets the time between shakes, which is 1000. There are no passwords, and nothing is saved.
 
+If you host a game, know that one person on the same machine or a private network can take all 200 places, and keep them by staying connected.
+
 ## Playing
 With that seed, `orders` shows that order 1 wants 50 red beads at 85% purity, and `chart hopper thickness` shows that the red ones are the thickest. So:
 
@@ -21,6 +23,8 @@ With that seed, `orders` shows that order 1 wants 50 red beads at 85% purity, an
     connect hopper thin
 
 After a minute, `inspect reds` and `fill 1 reds`. Use `look` to see where beads are backing up, and `knock thin` if it clogs.
+
+No part and no command chooses beads by color, but sorting by hand is allowed. A script can pick colors out by watching and tipping small lots, and so fill orders with no sieve, slot or ramp.
 
 | Part | What it does | Holds | Beads a shake |
 |-|-|-|-|
@@ -36,7 +40,7 @@ After a minute, `inspect reds` and `fill 1 reds`. Use `look` to see where beads 
 - **No bead is duplicated or lost,** however the parts are connected. Each one that was poured is in one part, or has left once, by being sold or scrapped, and the counts of those add up. Apart from fresh beads that spill from a full hopper, shaking scraps nothing unless an outlet leads to the scrap.
 - **A bead only goes through an opening that it fits.** A sieve or a slot picks `through` exactly when the bead fits with some face forward, and lands on an open hole. In a shake, whatever a part or the scrap gains comes by an outlet that leads there, and that the bead has the shape for. That holds for ramps too.
 - **A bead moves one step in a shake at most,** and only from the front of a part, as far back as its pace. The paces and capacities are those in the table, and no part holds more. Six beads are poured after each shake.
-- **No part sorts by color.** Take two machines that differ only in their beads' colors, and shake them with the same luck: every bead ends up in the same place in both. Pouring, tipping and removing take beads in their order until there's no room, whatever their color. That doesn't stop players from picking out small lots by hand (see NOTES.md).
+- **No part sorts by color.** Take two machines that differ only in their beads' colors, and shake them with the same luck: every bead ends up in the same place in both. Pouring, tipping and removing take beads in their order until there's no room, whatever their color. That doesn't stop players from picking out small lots by hand.
 - **A plug stays until its part is knocked, set or removed.** No other command frees one, and nor does time. A bead plugs a hole exactly when it's 0.1 or 0.2 mm too big, lands on an open one and has the luck to stick.
 - **Filling an order works exactly when it's open and the bin's beads meet its count and purity.** Those very beads leave, and that order alone is closed and paid, by the rule in NOTES.md. No other command sells a bead or pays a coin, and nor does time. An order is due 300 to 449 shakes after it's posted. Until then it stays open on the same terms, unless it's filled, and then it closes for good. Each shake ends with at least three open.
 - **Every loop has a chute,** only a chute feeds the hopper, and no outlet leads to a part that's gone.
