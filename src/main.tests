@@ -286,3 +286,122 @@ test "a shutdown says goodbye, and doesn't wait for an idle player" with scenari
     expect send("ann", "") == "The works are closing. Goodbye.\n"
   })
 }
+
+// The server shakes once a minute, so that a test can type many lines between two shakes.
+fn with_slow_server(scenario: fn()) {
+  settings: List<Text> = ["--listen", "127.0.0.1:8090", "--seed", "1", "--shake-ms", "60000"]
+  scenarios.run(main, settings: settings, () => {
+    join("ann")
+    scenario()
+  })
+}
+
+// Sends each line as ann, and checks that it's carried out.
+fn carry_out(lines: [Str]) {
+  for line in lines { expect send("ann", "{line}\n").starts_with("You ") }
+}
+
+fn ask(line: Str) -> Text { send("ann", "{line}\n").trim_end() }
+
+fn shakes_so_far() -> Int {
+  poured = ask("look").lines().last()?.cut(' ').0.to_int() else panic("there are no totals")
+  (poured - 100) / 6
+}
+
+// Waits until that shake has passed, and skips ann's news.
+fn wait_for_shake(number: Int) {
+  shake_count = number - shakes_so_far()
+  wait(1m * shake_count, jumps: shake_count)
+  expect shakes_so_far() == number
+}
+
+// Returns how many capitals a chart's bars have, and how many small letters.
+fn count_letters(chart: Str) -> (Int, Int) {
+  bars = chart.lines().filter_map(line => line.cut('|').1).join("")
+  (bars.bytes.count(byte => byte is 'A'..='Z'), bars.bytes.count(byte => byte is 'a'..='z'))
+}
+
+fn count_marks(sample: Str) -> Int { sample.lines().count(line => line.ends_with("  old")) }
+
+fn has_no_warning(reply: Str) -> Bool { not reply.contains("earlier delivery") }
+
+fn expect_keep_is_all_old() {
+  chart = ask("chart keep thickness")
+  expect chart.lines().last()
+    == "Small letters are from an earlier delivery: 100 of 100. To clear them out: tip keep scrap"
+  expect count_letters(chart) == (0, 100)
+  sample = ask("sample keep")
+  expect count_marks(sample) == 12
+  expect sample.lines().last()
+    == "Rows marked old are from an earlier delivery: 12 of 12. To clear them out: tip keep scrap"
+}
+
+test "a bin's beads are old from the next delivery on, even back in the hopper" with scenarios {
+  with_slow_server(() => {
+    wait_for_shake(40)
+    carry_out(["build bin keep", "tip hopper keep", "connect hopper scrap"])
+    wait_for_shake(599)
+    chart = ask("chart keep thickness")
+    expect count_letters(chart) == (100, 0) and has_no_warning(chart)
+
+    wait_for_shake(600)
+    expect_keep_is_all_old()
+    just_poured = ask("sample hopper")
+    expect just_poured.lines().size == 1 + 6
+    expect count_marks(just_poured) == 0 and has_no_warning(just_poured)
+
+    for shake in [640, 1300] {
+      wait_for_shake(shake)
+      expect_keep_is_all_old()
+    }
+
+    carry_out(["tip hopper scrap", "remove keep"])
+    expect ask("chart hopper width").ends_with(": 100 of 100. To clear them out: tip hopper scrap")
+  })
+}
+
+test "a warning counts just the old beads that are shown" with scenarios {
+  with_slow_server(() => {
+    wait_for_shake(610)
+    carry_out(["build ramp r 50", "build bin mix", "tip hopper r", "tip r mix", "tip hopper scrap"])
+    wait_for_shake(620)
+    carry_out(["tip hopper mix"])
+    chart = ask("chart mix length")
+    expect count_letters(chart) == (60, 40) and chart.contains("delivery: 40 of 100.")
+    sample = ask("sample mix")
+    expect count_marks(sample) == 0 and has_no_warning(sample)
+
+    wait_for_shake(626)
+    carry_out(["tip hopper mix"])
+    expect ask("chart mix length").contains("delivery: 4 of 100.")
+
+    wait_for_shake(627)
+    carry_out(["tip hopper mix"])
+    expect has_no_warning(ask("chart mix length"))
+    expect ask("inspect mix").starts_with("mix (bin) holds {40 + 17 * 6} beads.")
+  })
+}
+
+// Leaves the slot "thin" with plugs, and nothing more on its way there.
+fn clog_a_slot() {
+  carry_out(["build slot thin 3.3", "connect thin through scrap", "connect thin over scrap"])
+  carry_out(["connect hopper thin"])
+  wait_for_shake(150)
+  carry_out(["connect hopper scrap"])
+}
+
+test "plugs from an earlier delivery are old when they're knocked loose" with scenarios {
+  with_slow_server(() => {
+    clog_a_slot()
+    wait_for_shake(700)
+    (inspection, plugs) = ask("inspect thin").cut_text(" holes are plugged, by:\n")
+    expect inspection.contains("has a backlog of 0 beads")
+    rows = (plugs else panic("it has no plugs")).lines()[1..].map(row => "{row}  old")
+
+    carry_out(["knock thin"])
+    expect ask("sample thin").lines()[1..].join("\n") == """
+      {rows.join("\n")}
+      Rows marked old are from an earlier delivery: {rows.size} of {rows.size}. To clear them out: tip thin scrap
+      """
+  })
+}
