@@ -2,61 +2,18 @@ import ./bead { Bead, Color, Tenths }
 import ./device { Device, Luck, Outlet }
 import ./machine { Part, Target }
 import ./name { Name }
+import ./steps { Step, opening }
 import ./study { Measure }
 
-// There are few names, so that steps often meet at the same part.
-type Spot = hopper | a | b | c | d
-
-type Step =
-  | build(Spot, Device)
-  | connect(Spot, outlet: Bool, Spot?)
-  | set(Spot, Tenths)
-  | knock(Spot)
-  | tip(Spot, Spot?)
-  | remove(Spot)
-  | fill(number: u8, Spot)
-  | wait(shakes: u8)
-
-fn target_at(spot: Spot?) -> Target {
-  if spot is some(part) { :part(part.name) } else { :scrap }
-}
-
 fn take_step(edit workshop: Workshop, step: Step) {
-  action: Action = match step {
-    :build(spot, device) => :build(Name(spot.name), if device is :hopper { :chute } else { device })
-    :connect(spot, is_first, target) => {
-      outlets = workshop.machine.parts.get(spot.name)?.device.outlets() else []
-      outlet = (if is_first { outlets.first() } else { outlets.last() }) else :out
-      :connect(spot.name, outlet, target_at(target))
-    }
-    :set(spot, size) => :set(spot.name, "{size / 10}")
-    :knock(spot) => :knock(spot.name)
-    :tip(spot, target) => :tip(spot.name, target_at(target))
-    :remove(spot) => :remove(spot.name)
-    :fill(number, spot) => :fill(number, spot.name)
-    :wait(shakes) => {
-      for _ in 0..shakes % 32 { _ = workshop.tick() }
-      return
-    }
-  }
-
+  for _ in 0..step.shake_count() { _ = workshop.tick() }
+  action = step.action(workshop.machine) else return
   before = copy workshop.machine.parts
   _ = act(edit workshop, action) catch _ {
     expect workshop.machine.parts == before
     return
   }
 }
-
-// A small mesh whose leftovers go around a loop.
-const opening: List<Step> = [
-  :build(:a, :sieve(28)),
-  :build(:b, :chute),
-  :build(:c, :bin),
-  :connect(:hopper, true, :a),
-  :connect(:a, true, :c),
-  :connect(:a, false, :b),
-  :connect(:b, true, :hopper),
-]
 
 test "whatever players do, the beads add up and every part can be shown" (
   steps: List<Step>,

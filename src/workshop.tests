@@ -1,3 +1,7 @@
+import ./bead { Color }
+import ./play
+import ./steps { Step, opening }
+
 // Returns the events, apart from those about orders.
 fn Workshop.run(edit self, shake_count: Int) -> List<Event> {
   var events = List<Event>()
@@ -62,4 +66,83 @@ test "an order that runs out of time is replaced" {
   expect workshop.board.orders.keys() == [1, 2, 3]
   events = workshop.tick()
   expect events == [:order_expired(first.key), :order_posted(4, workshop.board.orders[4])]
+}
+
+// A workshop, and a twin in which each bead is dyed to show its delivery: red for the first, amber
+// for the second and so on. Nothing sorts by color, so their beads move alike. That tells a test
+// which beads are old, without trusting what the program remembers of them.
+type Twins { real: Workshop, dyed: Workshop, dye: Int = 0 }
+
+fn Twins.new(seed: u64) -> Twins {
+  var twins = Twins { real: Workshop(seed), dyed: Workshop(seed) }
+  twins.dyed.machine = Machine()
+  twins.dye_fresh_beads()
+  twins
+}
+
+fn Twins.dye_fresh_beads(edit self) {
+  seen = @dyed.machine.parts["hopper"].backlog.size
+  for fresh in @real.machine.parts["hopper"].backlog[seen..] {
+    @dyed.machine.pour(Bead { ..fresh, color: Color.all[@dye] })
+  }
+}
+
+fn Twins.tick(edit self) {
+  var luck = copy @real.luck
+  @dyed.machine.shake(edit luck)
+  if @real.tick().any(event => event is :new_delivery(_)) { @dye += 1 }
+  @dye_fresh_beads()
+}
+
+fn Twins.take_step(edit self, step: Step) {
+  for _ in 0..step.shake_count() { @tick() }
+  action = step.action(@real.machine) else return
+  _ = play.act(edit @real, action) catch _ { return }
+
+  // Dyed beads don't meet the order, so they leave by the scrap.
+  _ = play.act(edit @dyed, if action is :fill(_, bin) { :tip(bin, :scrap) } else { action })
+}
+
+fn Twins.expect_old_beads_are_marked(self, name: Str) {
+  dyed = @dyed.machine.parts[name].backlog
+  var beads = List<(Bead, Bool)>()
+  for at, one in @real.machine.parts[name].backlog { beads.push((one, Int(dyed[at].color) < @dye)) }
+
+  sample = play.answer(@real, :sample(name))
+  sampled = beads.last_items(12).map(((_, is_old)) => is_old)
+  expect sample.lines()[1..][..sampled.size].map(row => row.ends_with("  old")) == sampled
+  expect_warning(sample, "Rows marked old", sampled, name)
+
+  chart = play.answer(@real, :chart(name, :thickness))
+  charted =
+    beads.last_items(100).sorted_by(((one, is_old)) => (one.thickness / 3, Int(one.color), is_old))
+  letters = charted.map(((one, is_old)) => (if is_old { "ragbw" } else { "RAGBW" })[Int(one.color)])
+  expect chart.lines().filter_map(line => line.cut('|').1).join("").bytes == letters
+  expect_warning(chart, "Small letters", charted.map(((_, is_old)) => is_old), name)
+}
+
+fn expect_warning(reply: Str, marks: Str, are_old: [Bool], name: Str) {
+  old_count = are_old.count(is_old => is_old)
+  if old_count == 0 {
+    expect not reply.contains("earlier delivery")
+  } else {
+    expect reply.lines().last()
+      == "{marks} are from an earlier delivery: {old_count} of {are_old.size}. To clear them out: tip {name} scrap"
+  }
+}
+
+test "whatever players do, just the beads of earlier deliveries are shown as old" (
+  seed: u64,
+  rounds: [List<Step>; 2],
+) {
+  var twins = Twins(seed)
+  for step in opening { twins.take_step(step) }
+  for steps in rounds {
+    // Each round plays across the start of a delivery. Its tip lets fresh beads in among the old.
+    while twins.real.shakes_to_next_delivery() != 2 { twins.tick() }
+    for step in [Step.wait(1), :tip(:hopper, none), :wait(1), :wait(5)] + steps {
+      twins.take_step(step)
+      for name in twins.real.machine.parts.keys() { twins.expect_old_beads_are_marked(name) }
+    }
+  }
 }
