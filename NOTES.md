@@ -1,7 +1,7 @@
 # Notes
 
 ## Open questions about the spec
-- **Should a bead remember its delivery?** It doesn't, so `chart` and `sample` only warn of old beads while a part holds more than the new delivery has put into the hopper. A bin full of old beads loses its warning some 34 shakes after the hopper starts to flow, and then teaches the wrong shapes. The alternative is to mark each bead.
+None.
 
 ## What must always hold
 1. No bead is duplicated or lost, even in a loop of chutes. Each one that was poured is in the machine, with a necklace maker or in the scrap.
@@ -11,9 +11,12 @@
 5. A bead that plugs a hole stays there until someone knocks, sets or removes its part.
 6. Nothing that one player types, or fails to read, stops the works for the others.
 7. Only a shake, or a command that's accepted, changes the works.
+8. Beads remember their delivery. `chart` and `sample` mark a bead as old exactly when it came from an earlier one, however it has moved since.
+9. A bead's delivery never affects where it goes, or whether it fills an order.
 
 ## Other rules
-- A delivery lasts 600 shakes, and has five shapes, each with its own color about 94% of the time. They're drawn afresh, so a color may keep its kind of shape, usually at another size. Beads from the last one stay where they are, and `chart` and `sample` warn when a part has to be holding some.
+- A delivery lasts 600 shakes, and has five shapes, each with its own color about 94% of the time. They're drawn afresh, so a color may keep its kind of shape, usually at another size. Beads from the last one stay where they are. Those poured in the shake that announces a delivery belong to it.
+- `chart` shows a part's newest 100 beads, and `sample` its newest 12. In a chart's row, each color's capitals come just before its small letters. Each ends with a warning that counts the old beads among those shown, and has none if they're all further back. `inspect` doesn't mark old plugs.
 - The works run whether or not anyone is there, and start with 100 beads in the hopper. Nothing is saved, for now.
 - Beads that don't fit in the hopper spill into the scrap, where they're counted. Players can send beads there too. Nothing comes back from the scrap.
 - A bead moves one step in a shake at most. If its outlet leads nowhere, or to a full part, it waits and holds up those behind it. On a sieve or a slot it lands on a hole again at each shake, so it may leave by the other outlet, or become a plug.

@@ -24,6 +24,8 @@ With that seed, `orders` shows that order 1 wants 50 red beads at 85% purity, an
 
 After a minute, `inspect reds` and `fill 1 reds`. Use `look` to see where beads are backing up, and `knock thin` if it clogs.
 
+Each delivery brings new shapes, so beads from an earlier one would mislead you. `chart` draws those as small letters, and `sample` marks them `old`. They still sort and fill orders like any others.
+
 No part and no command chooses beads by color, but sorting by hand is allowed. A script can pick colors out by watching and tipping small lots, and so fill orders with no sieve, slot or ramp.
 
 | Part | What it does | Holds | Beads a shake |

@@ -9,12 +9,15 @@ pub type Tenths = Int where 1 <= it <= max_tenths
 // Charts show a color by its initial, so those have to differ.
 pub type Color = red | amber | green | blue | white
 
-// A bead is a box, whose longest side is its length.
-pub data Bead { length: Tenths, width: Tenths, thickness: Tenths, color: Color }
+// A bead is a box, whose longest side is its length. `delivery` is the number of the one that it
+// was poured in.
+pub data Bead { length: Tenths, width: Tenths, thickness: Tenths, color: Color, delivery: Int }
   where thickness <= width <= length
 
 // Returns the thickness as a percentage of the length, so a ball has 100.
 pub fn Bead.roundness(self) -> Int { @thickness * 100 / @length }
+
+pub fn Bead.is_old(self, current_delivery: Int) -> Bool { @delivery < current_delivery }
 
 pub fn count_color(beads: [Bead], color: Color) -> Int { beads.count(bead => bead.color == color) }
 

@@ -36,7 +36,8 @@ pub fn Delivery.new(edit rng: Rng) -> Delivery {
   Delivery { families }
 }
 
-pub fn Delivery.next_bead(self, edit rng: Rng) -> Bead {
+// `number` is this delivery's, which the bead remembers.
+pub fn Delivery.next_bead(self, number: Int, edit rng: Rng) -> Bead {
   family = @families[rng.below(@families.size)]
   var sides = [
     family.vary(family.shape.length, edit rng),
@@ -46,7 +47,7 @@ pub fn Delivery.next_bead(self, edit rng: Rng) -> Bead {
   sides.sort()
   is_true = rng.below(100) < true_color_percent
   color = if is_true { family.color } else { Color.all[rng.below(Color.all.size)] }
-  Bead { length: sides[2], width: sides[1], thickness: sides[0], color }
+  Bead { length: sides[2], width: sides[1], thickness: sides[0], color, delivery: number }
 }
 
 // Returns one side of a bead, given that side's usual size.

@@ -2,7 +2,7 @@ test "every color comes in about equal numbers" (seed: u32) {
   var rng = random.new(seed)
   delivery = Delivery(edit rng)
   var counts = Map<Color, Int>()
-  for _ in 0..2000 { counts.increment(delivery.next_bead(edit rng).color) }
+  for _ in 0..2000 { counts.increment(delivery.next_bead(1, edit rng).color) }
   for color in Color.all { expect 280 < counts[color] < 520 }
 }
 
@@ -11,7 +11,7 @@ test "a shape mostly has its own color, but not always" {
   delivery = Delivery { families: [Family { shape: :disc, scale_percent: 100, color: :blue }] }
   var blue_count = 0
   for _ in 0..1000 {
-    disc = delivery.next_bead(edit rng)
+    disc = delivery.next_bead(1, edit rng)
     expect 18 <= disc.thickness <= 25 and disc.width >= 53
     if disc.color is :blue { blue_count += 1 }
   }

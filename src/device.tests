@@ -1,6 +1,6 @@
-const ball = Bead { length: 60, width: 60, thickness: 57, color: :red }
-const rod = Bead { length: 90, width: 25, thickness: 24, color: :red }
-const disc = Bead { length: 60, width: 60, thickness: 20, color: :red }
+const ball = Bead { length: 60, width: 60, thickness: 57, color: :red, delivery: 1 }
+const rod = Bead { length: 90, width: 25, thickness: 24, color: :red, delivery: 1 }
+const disc = Bead { length: 60, width: 60, thickness: 20, color: :red, delivery: 1 }
 const sticky = Luck { hole: 5, sticks: true }
 
 test "a sieve passes a long bead on end, but not a wide one" {

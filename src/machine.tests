@@ -1,6 +1,6 @@
-const small = Bead { length: 20, width: 20, thickness: 20, color: :red }
-const near_fit = Bead { length: 31, width: 31, thickness: 31, color: :green }
-const large = Bead { length: 60, width: 60, thickness: 60, color: :blue }
+const small = Bead { length: 20, width: 20, thickness: 20, color: :red, delivery: 1 }
+const near_fit = Bead { length: 31, width: 31, thickness: 31, color: :green, delivery: 1 }
+const large = Bead { length: 60, width: 60, thickness: 60, color: :blue, delivery: 1 }
 
 fn machine_with(parts: [(Str, Device)]) -> Machine {
   var machine = Machine()

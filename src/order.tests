@@ -1,7 +1,7 @@
 const order = Order { maker: "Esi", color: :red, count: 40, purity: 80, due: 100 }
 
 fn mix(red_count: Int, blue_count: Int) -> List<Bead> {
-  red = Bead { length: 30, width: 30, thickness: 30, color: :red }
+  red = Bead { length: 30, width: 30, thickness: 30, color: :red, delivery: 1 }
   List.filled(red_count, red) + List.filled(blue_count, Bead { ..red, color: :blue })
 }
 

@@ -140,7 +140,8 @@ type Step =
 fn any_bead(edit rng: Rng) -> Bead {
   thickness = rng.between(27, 34)
   width = thickness + rng.below(4)
-  Bead { length: width + rng.below(30), width, thickness, color: Color.all[rng.below(5)] }
+  length = width + rng.below(30)
+  Bead { length, width, thickness, color: Color.all[rng.below(5)], delivery: rng.between(1, 3) }
 }
 
 fn any_step(edit rng: Rng) -> Step {

@@ -114,16 +114,10 @@ pub fn answer(workshop: Workshop, question: Question) -> Text fails Refusal {
     :orders => view.orders(workshop)
     :inspect(name) => view.inspection(workshop.machine, name)
     :sample(name) =>
-      study.sample(workshop.machine.part(name).backlog) + stale_warning(workshop, name)
+      study.sample(name, workshop.machine.part(name).backlog, workshop.delivery_number())
     :chart(name, measure) =>
-      study.chart(workshop.machine.part(name).backlog, measure) + stale_warning(workshop, name)
+      study.chart(name, workshop.machine.part(name).backlog, workshop.delivery_number(), measure)
   }
-}
-
-// Old beads would teach a player the wrong shapes.
-fn stale_warning(workshop: Workshop, name: Str) -> Text fails Refusal {
-  if not workshop.includes_stale(workshop.machine.part(name).backlog) { return "" }
-  "\nIt holds beads from an earlier delivery. To clear them out: tip {name} scrap"
 }
 
 fn beads(count: Int) -> Text { count.with_noun("bead", "beads") }

@@ -64,7 +64,13 @@ test "whatever players do, a seed pours the same beads" (seed: u64, steps: List<
   _ = act(edit busy, :build("jar", :bin))
   _ = act(edit busy, :tip("hopper", :scrap))
   for _ in 0..order.count {
-    busy.machine.pour(Bead { length: 30, width: 30, thickness: 30, color: order.color })
+    busy.machine.pour(Bead {
+      length: 30,
+      width: 30,
+      thickness: 30,
+      color: order.color,
+      delivery: 1,
+    })
   }
 
   _ = act(edit busy, :tip("hopper", :part("jar")))
@@ -127,12 +133,12 @@ test "only knock, set and remove free a part's plugs" {
 
 test "a newcomer is warned that an idle hopper holds an earlier delivery" {
   var workshop = Workshop(1)
-  question = each(Question.chart("hopper", :width), Question.sample("hopper"))
+  (question, shown) = each((Question.chart("hopper", :width), 100), (Question.sample("hopper"), 12))
   for _ in 0..599 { _ = workshop.tick() }
   expect not answer(workshop, question).contains("earlier delivery")
   _ = workshop.tick()
   expect answer(workshop, question)
-    .ends_with("earlier delivery. To clear them out: tip hopper scrap")
+    .ends_with("earlier delivery: {shown} of {shown}. To clear them out: tip hopper scrap")
   for _ in 0..50 { _ = workshop.tick() }  // Fresh beads spill, so the old ones are still there.
   expect answer(workshop, question).contains("earlier delivery")
   _ = act(edit workshop, :tip("hopper", :scrap))

@@ -40,7 +40,9 @@ pub fn Step.action(self, machine: Machine) -> Action? {
   }
 }
 
-pub fn Step.shake_count(self) -> Int { if self is :wait(shakes) { shakes % 32 } else { 0 } }
+pub fn Step.shake_count(self) -> Int {
+  if self is :wait(shakes) { shakes % 32 } else { 0 }
+}
 
 // A small mesh whose leftovers go around a loop.
 pub const opening: List<Step> = [

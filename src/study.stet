@@ -37,22 +37,33 @@ pub fn colors(beads: [Bead]) -> List<Text> {
     })
 }
 
-// Shows the newest few beads, with their measurements.
-pub fn sample(beads: [Bead]) -> Text {
-  if beads.is_empty() { return "There's nothing to sample." }
+// Returns a heading, and a row of measurements for each bead.
+pub fn measurements(beads: [Bead]) -> List<Text> {
   var lines: List<Text> = [
     "  color {Measure.all.map(measure => measure.name.pad_start(10)).join("")}",
   ]
-  for one in beads.last_items(sample_size) {
+  for one in beads {
     cells = Measure.all.map(measure => measure.label(measure.of(one)).pad_start(10))
     lines.push("  {one.color.name.pad_end(6)}{cells.join("")}")
   }
 
-  lines.join("\n")
+  lines
 }
 
-// Draws a histogram of the newest beads, in which each is its color's initial.
-pub fn chart(beads: [Bead], measure: Measure) -> Text {
+// Shows a part's newest few beads, with their measurements, and marks the old ones.
+pub fn sample(name: Str, beads: [Bead], current_delivery: Int) -> Text {
+  if beads.is_empty() { return "There's nothing to sample." }
+  shown = beads.last_items(sample_size)
+  var lines = measurements(shown)
+  for at, one in shown {
+    if one.is_old(current_delivery) { lines[at + 1].add("  old") }
+  }
+
+  lines.join("\n") + warning("Rows marked old", name, shown, current_delivery)
+}
+
+// Draws a histogram of a part's newest beads, in which each is its color's initial.
+pub fn chart(name: Str, beads: [Bead], current_delivery: Int, measure: Measure) -> Text {
   shown = beads.last_items(chart_size)
   rows = shown.map(one => measure.of(one) / measure.step)
   first_row = rows.min() else return "There's nothing to chart."
@@ -62,9 +73,7 @@ pub fn chart(beads: [Bead], measure: Measure) -> Text {
   ]
   for row in first_row..=last_row {
     here = shown.filter(one => measure.of(one) / measure.step == row)
-    bar = Color.all.map(
-      color => color.name[..1].upper_ascii().repeat(bead.count_color(here, color))
-    )
+    bar = Color.all.map(color => letters(here, color, current_delivery))
     low = row * measure.step
     high = low + measure.step - 1
     is_ball = measure is :roundness and low == 100  // Nothing is rounder.
@@ -76,5 +85,20 @@ pub fn chart(beads: [Bead], measure: Measure) -> Text {
     lines.push("That's only a few. Collect more in a bin, and chart that.")
   }
 
-  lines.join("\n")
+  lines.join("\n") + warning("Small letters", name, shown, current_delivery)
+}
+
+// Returns a capital for each of the color's fresh beads, and then a small letter for each old one.
+fn letters(beads: [Bead], color: Color, current_delivery: Int) -> Text {
+  old_count = beads.count(one => one.color == color and one.is_old(current_delivery))
+  initial = color.name[..1]
+  initial.upper_ascii().repeat(bead.count_color(beads, color) - old_count)
+    + initial.repeat(old_count)
+}
+
+// Old beads would teach a player the wrong shapes, so they get a last line if any are shown.
+fn warning(marks: Str, name: Str, shown: [Bead], current_delivery: Int) -> Text {
+  old_count = shown.count(one => one.is_old(current_delivery))
+  if old_count == 0 { return "" }
+  "\n{marks} are from an earlier delivery: {old_count} of {shown.size}. To clear them out: tip {name} scrap"
 }

@@ -44,7 +44,7 @@ pub fn inspection(machine: Machine, name: Str) -> Text fails Refusal {
   for outlet in part.device.outlets() { lines.push("  {link_text(machine, part, outlet)}") }
   if not part.plugs.is_empty() {
     lines.push("{part.plugs.size} of its {hole_count} holes are plugged, by:")
-    lines.push(study.sample(part.plugs))
+    lines.append(study.measurements(part.plugs))
   }
 
   lines.join("\n")

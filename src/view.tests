@@ -21,7 +21,7 @@ test "an inspection shows a chute's backlog and a bin's purity" {
   machine.build("back", :chute)
   machine.build("jar", :bin)
   for color in [Color.red, :blue, :red, :red] {
-    machine.pour(Bead { length: 30, width: 30, thickness: 30, color })
+    machine.pour(Bead { length: 30, width: 30, thickness: 30, color, delivery: 1 })
   }
 
   _ = machine.tip("hopper", :part("back"))
@@ -44,12 +44,12 @@ test "plugs are counted and shown apart from the backlog, and slow the part down
   works.build("mesh", :sieve(30))
   works.connect("mesh", :over, :scrap)
   while works.parts["mesh"].plugs.size < 2 {
-    works.pour(Bead { length: 62, width: 31, thickness: 31, color: :green })
+    works.pour(Bead { length: 62, width: 31, thickness: 31, color: :green, delivery: 1 })
     _ = works.tip("hopper", :part("mesh"))
     works.shake(edit rng)
   }
 
-  works.pour(Bead { length: 20, width: 20, thickness: 20, color: :red })
+  works.pour(Bead { length: 20, width: 20, thickness: 20, color: :red, delivery: 1 })
   _ = works.tip("hopper", :part("mesh"))
   expect inspection(works, "mesh") == """
     mesh (sieve 3.0) has a backlog of 1 bead, and handles 9 a shake.
@@ -69,7 +69,7 @@ test "the overview shows a bin's purity, and accounts for its beads once they're
   var workshop = Workshop(1)  // Order 1 is for 50 red at 85%.
   _ = workshop.machine.tip("hopper", :scrap)
   for color in List.filled(5, Color.blue) + List.filled(55, Color.red) {
-    workshop.machine.pour(Bead { length: 30, width: 30, thickness: 30, color })
+    workshop.machine.pour(Bead { length: 30, width: 30, thickness: 30, color, delivery: 1 })
   }
 
   workshop.machine.build("jar", :bin)

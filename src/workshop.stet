@@ -17,7 +17,6 @@ pub type Workshop {
   pub readonly coins: Int = 0,
   pub readonly board: Board = Board(),
   delivery: Delivery,
-  fresh_count: Int = 0,  // how many of this delivery's beads have got into the hopper
   last_spill: Int? = none,
 
   // How much luck gets used depends on the players, so deliveries have a stream of their own.
@@ -86,7 +85,6 @@ pub fn Workshop.tick(edit self) -> List<Event> {
   var events = @warnings().filter(warning => not before.has(warning))
   if @now % shakes_per_delivery == 0 {
     @delivery = Delivery(edit @supply)
-    @fresh_count = 0
     events.push(:new_delivery(@delivery_number()))
   }
 
@@ -121,16 +119,11 @@ fn Workshop.pour(edit self, bead_count: Size) -> Int {
     invariant @machine.has_taken_in(old @machine, done)
     invariant @machine.has_only_filled_hopper_of(old @machine)
 
-    @machine.pour(@delivery.next_bead(edit @supply))
+    @machine.pour(@delivery.next_bead(@delivery_number(), edit @supply))
   }
 
-  spilled = @machine.ledger.scrapped - scrapped
-  @fresh_count += bead_count - spilled
-  spilled
+  @machine.ledger.scrapped - scrapped
 }
-
-// Whether some of these have to be from an earlier delivery, as in a hopper that was left full.
-pub fn Workshop.includes_stale(self, beads: [Bead]) -> Bool { beads.size > @fresh_count }
 
 fn Workshop.warnings(self) -> List<Event> {
   var warnings = List<Event>()
