@@ -158,3 +158,14 @@ pub proof fn color_makes_no_difference(
 ) {
   claim device.fate(bead, plug_count, luck) == device.fate(Bead { ..bead, color }, plug_count, luck)
 }
+
+pub proof fn delivery_makes_no_difference(
+  device: Device,
+  bead: Bead,
+  delivery: Int,
+  plug_count: Int,
+  luck: Luck,
+) {
+  claim device.fate(bead, plug_count, luck)
+    == device.fate(Bead { ..bead, delivery }, plug_count, luck)
+}

@@ -1,10 +1,10 @@
-// The proof that a shake can't tell colors apart. None of this runs.
+// The proof that a shake can't tell colors or deliveries apart. None of this runs.
 //
 // A Sketch is a machine on paper. The real one is proved to keep step with every sketch that has
 // beads of the same shapes, so two machines that look alike keep step with the same one.
 part of machine
 
-// Whether the two machines are the same in all but their beads' colors.
+// Whether the two machines are the same in all but their beads' colors and deliveries.
 pub spec fn look_alike(a: Machine, b: Machine) -> Bool {
   b.has_layout_of(a)
     and same_shapes(a.ledger.departed, b.ledger.departed)
@@ -14,8 +14,8 @@ pub spec fn look_alike(a: Machine, b: Machine) -> Bool {
     }
 }
 
-// Shakes two machines with the same luck. If they differed only in their beads' colors, they still
-// do, and they've used up the same luck.
+// Shakes two machines with the same luck. If they differed only in their beads' colors and
+// deliveries, they still do, and they've used up the same luck.
 pub fn shaking_ignores_color(take a: Machine, take b: Machine, rng: Rng) -> ProofOnly<Bool> {
   proved require look_alike(a, b)
   claim result

@@ -166,6 +166,11 @@ pub spec fn Machine.has_taken_in(self, before: Machine, count: Int) -> Bool {
     and @ledger.poured == before.ledger.poured + count
 }
 
+// Whether each bead that has been poured since says that it's from this delivery.
+pub spec fn Machine.has_only_taken_from(self, before: Machine, delivery: Int) -> Bool {
+  every at, bead in @ledger.arrived { at < before.ledger.poured or bead.delivery == delivery }
+}
+
 // Whether every bead is where it was, and any new ones are at the end of the hopper's line.
 pub spec fn Machine.has_only_filled_hopper_of(self, before: Machine) -> Bool {
   every name, part in before.parts {

@@ -21,6 +21,12 @@ pub spec fn Order.is_met_by(self, beads: [Bead]) -> Bool {
   wanted >= @count and wanted * 100 >= @purity * beads.size
 }
 
+// An order goes by colors alone, so old beads are as good as fresh ones.
+pub proof fn only_colors_count(order: Order, a: [Bead], b: [Bead]) {
+  require a.size == b.size and every i in 0..a.size { a[i].color == b[i].color }
+  claim order.is_met_by(a) == order.is_met_by(b)
+}
+
 pub type Shortfall =
   | too_few(color: Color, found: Int, needed: Int)
   | impure(color: Color, found: Int, needed: Int)

@@ -1,4 +1,5 @@
 // Carries out a player's command, and words the answer.
+import ./bead { Bead }
 import ./command { Action, Question }
 import ./device { kind_name }
 import ./help
@@ -107,7 +108,17 @@ pub fn act(edit workshop: Workshop, action: Action) -> Text {
   }
 }
 
+spec fn is_current(workshop: Workshop, name: Str, shown: [Bead], delivery: Int) -> Bool {
+  workshop.machine.parts.get(name) is some(part)
+    and shown == part.backlog
+    and delivery == workshop.now / 600 + 1
+}
+
 pub fn answer(workshop: Workshop, question: Question) -> Text fails Refusal {
+  // Beads are judged by the delivery that's pouring now, and just as their part holds them.
+  claim before study.sample(name, shown, delivery) { is_current(workshop, name, shown, delivery) }
+  claim before study.chart(name, shown, delivery, _) { is_current(workshop, name, shown, delivery) }
+
   match question {
     :help => help.text()
     :look => view.overview(workshop)

@@ -146,6 +146,31 @@ test "a newcomer is warned that an idle hopper holds an earlier delivery" {
   expect not answer(workshop, question).contains("earlier delivery")
 }
 
+test "beads of the first delivery fill an order in the second, for the usual pay" {
+  var workshop = Workshop(1)  // Its first delivery's reds are the thickest.
+  for action in [
+    Action.build("thin", :slot(30)),
+    :build("reds", :bin),
+    :connect("thin", :through, :scrap),
+    :connect("thin", :over, :part("reds")),
+    :connect("hopper", :out, :part("thin")),
+  ] {
+    _ = act(edit workshop, action)
+  }
+
+  for _ in 0..100 { _ = workshop.tick() }
+  _ = act(edit workshop, :connect("hopper", :out, :scrap))
+  while workshop.now < 600 or not workshop.board.orders.any((_, order) => order.color is :red) {
+    _ = workshop.tick()
+  }
+
+  expect workshop.delivery_number() == 2
+  expect answer(workshop, :chart("reds", :width)).contains("earlier delivery: 100 of 100.")
+  red = workshop.board.orders.entry_list().filter(entry => entry.value.color is :red)[0]
+  _ = act(edit workshop, :fill(red.key, "reds"))
+  expect workshop.coins == red.value.count * (red.value.purity - 40) / 10
+}
+
 // One stage of a line: its device, and the outlet that the wanted beads take.
 data Cut { device: Device, keep: Outlet }
 

@@ -38,6 +38,7 @@ pub type Event =
 
 pub fn Workshop.new(seed: u64) -> Workshop {
   claim every _, order in result.board.orders { 300 <= order.due - result.now <= 449 }
+  claim result.now == 0 and every bead in result.machine.ledger.arrived { bead.delivery == 1 }
 
   var supply = random.stream(seed, 0)
   delivery = Delivery(edit supply)
@@ -55,11 +56,13 @@ pub fn Workshop.shakes_to_next_delivery(self) -> Int {
   shakes_per_delivery - @now % shakes_per_delivery
 }
 
-// Whether one shake has passed, in which six beads were poured, no part was changed, no plug came
-// loose and nothing was sold or paid. Just the orders that were due have closed, and none reopened.
+// Whether one shake has passed, in which six beads of the current delivery were poured, no part was
+// changed, no plug came loose and nothing was sold or paid. Just the orders that were due have
+// closed, and none reopened.
 pub spec fn Workshop.has_only_run_since(self, before: Workshop) -> Bool {
   @now == before.now + 1
     and @machine.has_taken_in(before.machine, 6)
+    and @machine.has_only_taken_from(before.machine, @now / 600 + 1)
     and @coins == before.coins
     and @board.reopens_nothing_since(before.board)
     and @board.keeps_orders_of(before.board, @now)
@@ -112,11 +115,13 @@ fn Workshop.renew_orders(edit self) -> List<Event> {
 // Returns how many of the beads spilled.
 fn Workshop.pour(edit self, bead_count: Size) -> Int {
   claim @machine.has_taken_in(old @machine, bead_count)
+  claim @machine.has_only_taken_from(old @machine, @now / 600 + 1)
   claim @machine.has_only_filled_hopper_of(old @machine)
 
   scrapped = @machine.ledger.scrapped
   for done in 0..bead_count {
     invariant @machine.has_taken_in(old @machine, done)
+    invariant @machine.has_only_taken_from(old @machine, @now / 600 + 1)
     invariant @machine.has_only_filled_hopper_of(old @machine)
 
     @machine.pour(@delivery.next_bead(@delivery_number(), edit @supply))
