@@ -405,3 +405,75 @@ test "plugs from an earlier delivery are old when they're knocked loose" with sc
       """
   })
 }
+
+test "a visitor who changes nothing leaves a slot's plugs where they were" with scenarios {
+  with_slow_server(() => {
+    clog_a_slot()
+    wait_for_shake(200)
+    before = ask("inspect thin")
+    expect before.contains("holes are plugged")
+
+    join("bob")
+    for line in ["say hello", "look", "orders", "knock hopper", "quit"] {
+      expect send("bob", "{line}\n") != ""
+    }
+
+    expect send("ann", "") == "* bob comes in.\n<bob> hello\n* bob leaves.\n"
+    expect ask("inspect thin") == before
+  })
+}
+
+// Things that a visitor can type, at the name prompt or after it, and that change nothing.
+table Remark  | line: Str {
+  name        | "bob"
+  taken_name  | "ann"
+  blank       | ""
+  say         | "say knock thin"
+  who         | "who"
+  help        | "help"
+  look        | "look"
+  orders      | "orders"
+  inspect     | "inspect thin"
+  sample      | "sample thin"
+  chart       | "chart thin width"
+  misread     | "knock thin hard"
+  bad_setting | "set thin wide"
+  refused     | "connect thin over hopper"
+  short_fill  | "fill 1 jar"
+  closed_fill | "fill 99 jar"
+  quit        | "quit"
+}
+
+type Doing = say(Remark) | send_too_much | hang_up
+
+fn survey() -> Text {
+  _ = send("ann", "")
+  parts = ["hopper", "thin", "jar"].map(name => "inspect {name}\nchart {name} length\n")
+  send("ann", "look\norders\n{parts.join("")}")
+}
+
+test "nobody changes the works by coming, going, talking, asking or being refused" (
+  doings: [Doing; 8],
+) with scenarios {
+  with_slow_server(() => {
+    carry_out(["build slot thin 3.3", "build bin jar", "connect hopper thin"])
+    carry_out(["connect thin through jar", "connect thin over scrap"])
+    wait_for_shake(20)
+    before = survey()
+    expect before.contains("holes are plugged")
+
+    join("bob")
+    for doing in doings[..] + [Doing.hang_up] {
+      match doing {
+        :say(remark) => _ = send("bob", "{remark.line}\n")
+        :send_too_much => _ = send("bob", "x".repeat(1000))
+        :hang_up => {
+          _ = send("bob", "")  // This reconnects him, if he has gone already.
+          close("bob")
+        }
+      }
+    }
+
+    expect survey() == before
+  })
+}
