@@ -22,31 +22,49 @@ data Player { heard: Int }
 // The player who caused a line has had a reply of their own, and isn't sent it.
 data News { text: Text, cause: Text? }
 
-pub type Room {
-  // It's frozen so that a change that leaves it alone, such as taking the news, needn't copy it.
-  pub readonly workshop: Frozen<Workshop>,
+// The players and their news. It holds nothing of the works, so code that's given only the hall
+// can't change them.
+pub type Hall {
   players: Table<Text, Player> = Table(),
   news: Queue<News> = Queue(),
   news_count: Int = 0,  // including the lines that have been dropped
+}
+
+pub type Room {
+  // It's frozen so that a change that leaves it alone, such as taking the news, needn't copy it.
+  pub readonly workshop: Frozen<Workshop>,
+  pub readonly hall: Hall = Hall {},
 }
   // Only time and a player's action change the workshop.
   claim every method except [tick, act] { identical(@workshop, old @workshop) }
 
 fn Room.visit_tables(edit self, edit visitor: Visitor) {
-  @players.visit(edit visitor)
-  @news.visit(edit visitor)
+  @hall.players.visit(edit visitor)
+  @hall.news.visit(edit visitor)
 }
 
 pub fn new(seed: u64) -> SharedState<Room> {
   shared_state.new(Room { workshop: Frozen.of(Workshop(seed)) }, Room.visit_tables)
 }
 
+// Changes who's here or what they've heard.
+pub fn change_hall<R: Owned>(change: pure fn(edit Hall, edit Tx) -> R) -> R {
+  shared_state.change(Shared, (room, tx) => change(edit room.hall, edit tx))
+}
+
+// Carries out a player's action, and returns their reply.
+pub fn carry_out(player: Str, action: Action) -> Text {
+  shared_state.change(Shared, (room, tx) => room.act(edit tx, player, action))
+}
+
+fn shake() {
+  shared_state.change(Shared, (room, tx) => room.tick(edit tx))
+}
+
 // Shakes the machine at a steady pace, until it's canceled. A panic only costs one shake.
 pub fn keep_shaking(interval: Duration) {
   while tasks.sleep(interval) is :woke {
-    tasks.isolated(() => shared_state.change(Shared, (room, tx) => room.tick(edit tx))) catch why {
-      Log.line("a shake failed: {why}")
-    }
+    tasks.isolated(shake) catch why { Log.line("a shake failed: {why}") }
   }
 }
 
@@ -59,31 +77,12 @@ fn Room.tick(edit self, edit tx: Tx) {
   claim every Workshop.tick(workshop) returned _ { identical(@workshop, workshop) }
 
   for event in @workshop.edit_value(workshop => workshop.tick()) {
-    @announce(edit tx, "* {view.event_text(event)}")
+    @hall.announce(edit tx, "* {view.event_text(event)}")
   }
 }
 
-// Returns false if someone here has that name.
-pub fn Room.join(edit self, edit tx: Tx, player: Name) -> Bool {
-  if @players.has(player) { return false }
-  @announce(edit tx, "* {player} comes in.")
-  @players.put(player, Player { heard: @news_count })
-  true
-}
-
-pub fn Room.leave(edit self, edit tx: Tx, player: Str) {
-  @players.remove(player)
-  @announce(edit tx, "* {player} leaves.")
-}
-
-pub fn Room.who(self) -> Text { "At work: {@players.keys().sorted().join(", ")}." }
-
-pub fn Room.say(edit self, edit tx: Tx, player: Str, message: Str) {
-  @announce(edit tx, "<{player}> {message}")
-}
-
 // Returns the player's reply, and tells the others.
-pub fn Room.act(edit self, edit tx: Tx, player: Str, action: Action) -> Text {
+fn Room.act(edit self, edit tx: Tx, player: Str, action: Action) -> Text {
   // The action is carried out once, and the workshop changes in no other way.
   claim play.act.calls.size == 1
   claim before play.act(workshop, done) { identical(workshop, old @workshop) and done == action }
@@ -95,21 +94,40 @@ pub fn Room.act(edit self, edit tx: Tx, player: Str, action: Action) -> Text {
   claim if succeeds { play.leaves_beads_be(old @workshop, action, @workshop) }
 
   deed = @workshop.edit_value(workshop => play.act(edit workshop, action))
-  @announce(edit tx, "* {player} {deed}", cause: player)
+  @hall.announce(edit tx, "* {player} {deed}", cause: player)
   "You {deed}"
 }
 
-fn Room.announce(edit self, edit tx: Tx, text: Str, take cause: Text? = none) {
+// Returns false if someone here has that name.
+pub fn Hall.join(edit self, edit tx: Tx, player: Name) -> Bool {
+  if @players.has(player) { return false }
+  @announce(edit tx, "* {player} comes in.")
+  @players.put(player, Player { heard: @news_count })
+  true
+}
+
+pub fn Hall.leave(edit self, edit tx: Tx, player: Str) {
+  @players.remove(player)
+  @announce(edit tx, "* {player} leaves.")
+}
+
+pub fn Hall.who(self) -> Text { "At work: {@players.keys().sorted().join(", ")}." }
+
+pub fn Hall.say(edit self, edit tx: Tx, player: Str, message: Str) {
+  @announce(edit tx, "<{player}> {message}")
+}
+
+fn Hall.announce(edit self, edit tx: Tx, text: Str, take cause: Text? = none) {
   @news.push_back(News { text, cause })
   @news_count += 1
   if @news.size() > max_news { @news.pop_front() }
   tx.wake_all(news_added)
 }
 
-pub fn Room.has_news_for(self, player: Str) -> Bool { @players.at(player).heard < @news_count }
+pub fn Hall.has_news_for(self, player: Str) -> Bool { @players.at(player).heard < @news_count }
 
 // Returns the lines that this player hasn't had yet.
-pub fn Room.take_news(edit self, player: Str) -> Text {
+pub fn Hall.take_news(edit self, player: Str) -> Text {
   unheard = @news_count - replace(edit @players.at_to_edit(player).heard, @news_count)
   kept = @news.size()
   var text = ""
@@ -126,11 +144,11 @@ pub fn Room.take_news(edit self, player: Str) -> Text {
 }
 
 test "a player who falls far behind is told, and gets the latest news" {
-  var room = Room { workshop: Frozen.of(Workshop(1)) }, tx = Tx.for_test()
-  expect room.join(edit tx, "ann")
-  for n in 1..=256 + 3 { room.say(edit tx, "bob", "{n}") }
-  news = room.take_news("ann")
+  var hall = Hall {}, tx = Tx.for_test()
+  expect hall.join(edit tx, "ann")
+  for n in 1..=256 + 3 { hall.say(edit tx, "bob", "{n}") }
+  news = hall.take_news("ann")
   expect news.starts_with("* You missed 3 lines.\n<bob> 4\n<bob> 5\n")
   expect news.ends_with("<bob> 259\n")
-  expect not room.has_news_for("ann")
+  expect not hall.has_news_for("ann")
 }

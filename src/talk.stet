@@ -23,9 +23,7 @@ pub const options: listener.Options = listener.Options {
 // However the connection ends, even in a panic, its Visit is dropped, and that frees the name.
 unique type Visit { player: Text } cleanup leave(player)
 
-fn leave(player: Str) {
-  shared_state.change(Shared, (room, tx) => room.leave(edit tx, player))
-}
+fn leave(player: Str) { room.change_hall((hall, tx) => hall.leave(edit tx, player)) }
 
 pub fn handle_connection(edit connection: Connection) {
   connection.send("Welcome to the Bead Sifting Works. What's your name?\n")
@@ -72,14 +70,13 @@ fn respond(player: Str, line: Str) -> Reply {
   claim before Room.act(_, _, _, action) { command.parse(line) returned :act(action) }
 
   match command.parse(line) {
-    :act(action) =>
-      :text(shared_state.change(Shared, (room, tx) => room.act(edit tx, player, action)))
+    :act(action) => :text(room.carry_out(player, action))
     :ask(question) => :text(shared_state.read(Shared, room => play.answer(room.workshop, question)))
     :say(message) => {
-      shared_state.change(Shared, (room, tx) => room.say(edit tx, player, message))
+      room.change_hall((hall, tx) => hall.say(edit tx, player, message))
       :in_the_news
     }
-    :who => :text(shared_state.read(Shared, room => room.who()))
+    :who => :text(shared_state.read(Shared, room => room.hall.who()))
     :quit => :goodbye
   }
 }
@@ -92,15 +89,13 @@ fn next_line(edit connection: Connection, player: Str) -> Text {
     line = connection.read_line_or(
       max_line_size,
       news_added,
-      () => shared_state.read(Shared, room => room.has_news_for(player)),
+      () => shared_state.read(Shared, room => room.hall.has_news_for(player)),
     ) else continue
     return line.utf8_lossy()
   }
 }
 
-fn take_news(player: Str) -> Text {
-  shared_state.change(Shared, (room, _) => room.take_news(player))
-}
+fn take_news(player: Str) -> Text { room.change_hall((hall, _) => hall.take_news(player)) }
 
 fn sign_in(edit connection: Connection) -> Visit {
   loop {
@@ -111,9 +106,7 @@ fn sign_in(edit connection: Connection) -> Visit {
       continue
     }
 
-    if shared_state.change(Shared, (room, tx) => room.join(edit tx, player)) {
-      return Visit { player }
-    }
+    if room.change_hall((hall, tx) => hall.join(edit tx, player)) { return Visit { player } }
 
     connection.send("Someone here has that name. What else can we call you?\n")
   }
