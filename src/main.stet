@@ -8,6 +8,9 @@ import ./room { Room, Shared }
 import ./talk
 import ./workshop { Workshop }
 
+// There are just four ways to the shared state, and each claims what it does to the workshop.
+claim never uses Shared except [room.peek, room.change_hall, room.carry_out, room.shake]
+
 // Nothing acts on the workshop but a player's line, and nothing shakes it but the clock.
 claim never uses Room.act except [talk.respond]
 claim never uses talk.respond except [talk.serve_line]

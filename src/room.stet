@@ -47,18 +47,50 @@ pub fn new(seed: u64) -> SharedState<Room> {
   shared_state.new(Room { workshop: Frozen.of(Workshop(seed)) }, Room.visit_tables)
 }
 
+pub fn peek<R: Owned, E>(look: pure fn(Room) -> R fails E) -> R fails E {
+  claim never uses shared_state.change
+
+  shared_state.read(Shared, look)
+}
+
 // Changes who's here or what they've heard.
 pub fn change_hall<R: Owned>(change: pure fn(edit Hall, edit Tx) -> R) -> R {
-  shared_state.change(Shared, (room, tx) => change(edit room.hall, edit tx))
+  claim shared_state.change.calls.size <= 1
+
+  shared_state.change(Shared, (room, tx) => {
+    claim identical(room.workshop, old room.workshop)
+
+    change(edit room.hall, edit tx)
+  })
 }
 
 // Carries out a player's action, and returns their reply.
 pub fn carry_out(player: Str, action: Action) -> Text {
-  shared_state.change(Shared, (room, tx) => room.act(edit tx, player, action))
+  claim shared_state.change.calls.size <= 1
+
+  shared_state.change(Shared, (room, tx) => {
+    // The workshop is left just as one Room.act leaves it. If that fails, the draft is dropped.
+    claim Room.act.calls.size == 1 and if succeeds { Room.act returned _ }
+    claim before Room.act(acting, _, _, _) { identical(acting.workshop, old room.workshop) }
+    claim every Room.act(acted, _, _, _) returned _ {
+      succeeds and identical(room.workshop, acted.workshop)
+    }
+
+    room.act(edit tx, player, action)
+  })
 }
 
 fn shake() {
-  shared_state.change(Shared, (room, tx) => room.tick(edit tx))
+  claim shared_state.change.calls.size <= 1
+
+  shared_state.change(Shared, (room, tx) => {
+    // The workshop is left just as one Room.tick leaves it.
+    claim Room.tick.calls.size == 1
+    claim before Room.tick(ticking, _) { identical(ticking.workshop, old room.workshop) }
+    claim every Room.tick(ticked, _) returned _ { identical(room.workshop, ticked.workshop) }
+
+    room.tick(edit tx)
+  })
 }
 
 // Shakes the machine at a steady pace, until it's canceled. A panic only costs one shake.

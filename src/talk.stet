@@ -26,6 +26,8 @@ unique type Visit { player: Text } cleanup leave(player)
 fn leave(player: Str) { room.change_hall((hall, tx) => hall.leave(edit tx, player)) }
 
 pub fn handle_connection(edit connection: Connection) {
+  claim never uses Room.tick  // No player sets off a shake.
+
   connection.send("Welcome to the Bead Sifting Works. What's your name?\n")
   visit = sign_in(edit connection)
   connection.send(
@@ -69,14 +71,17 @@ fn respond(player: Str, line: Str) -> Reply {
   claim shared_state.change.calls.size <= 1
   claim before Room.act(_, _, _, action) { command.parse(line) returned :act(action) }
 
+  // A line that's refused hasn't been carried out.
+  claim if fails { room.carry_out never returned _ }
+
   match command.parse(line) {
     :act(action) => :text(room.carry_out(player, action))
-    :ask(question) => :text(shared_state.read(Shared, room => play.answer(room.workshop, question)))
+    :ask(question) => :text(room.peek(state => play.answer(state.workshop, question)))
     :say(message) => {
       room.change_hall((hall, tx) => hall.say(edit tx, player, message))
       :in_the_news
     }
-    :who => :text(shared_state.read(Shared, room => room.hall.who()))
+    :who => :text(room.peek(state => state.hall.who()))
     :quit => :goodbye
   }
 }
@@ -89,7 +94,7 @@ fn next_line(edit connection: Connection, player: Str) -> Text {
     line = connection.read_line_or(
       max_line_size,
       news_added,
-      () => shared_state.read(Shared, room => room.hall.has_news_for(player)),
+      () => room.peek(state => state.hall.has_news_for(player)),
     ) else continue
     return line.utf8_lossy()
   }
@@ -114,6 +119,8 @@ fn sign_in(edit connection: Connection) -> Visit {
 
 // The listener calls this whenever a connection ends, unless handle_connection returned normally.
 pub fn send_goodbye(socket: net.Conn, reason: listener.EndReason) {
+  claim never uses Shared
+
   match reason {
     :full => _ = Net.write(socket, "The workshop is full. Try again later.\n")
     :draining => _ = Net.write(socket, "The works are closing. Goodbye.\n")
