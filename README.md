@@ -42,18 +42,20 @@ No part and no command chooses beads by color, but sorting by hand is allowed. A
 - **No bead is duplicated or lost,** however the parts are connected. Each one that was poured is in one part, or has left once, by being sold or scrapped, and the counts of those add up. Apart from fresh beads that spill from a full hopper, shaking scraps nothing unless an outlet leads to the scrap.
 - **A bead only goes through an opening that it fits.** A sieve or a slot picks `through` exactly when the bead fits with some face forward, and lands on an open hole. In a shake, whatever a part or the scrap gains comes by an outlet that leads there, and that the bead has the shape for. That holds for ramps too.
 - **A bead moves one step in a shake at most,** and only from the front of a part, as far back as its pace. The paces and capacities are those in the table, and no part holds more. Six beads are poured after each shake.
-- **No part sorts by color.** Take two machines that differ only in their beads' colors, and shake them with the same luck: every bead ends up in the same place in both. Pouring, tipping and removing take beads in their order until there's no room, whatever their color. That doesn't stop players from picking out small lots by hand.
+- **No part sorts by color or by delivery.** Take two machines that differ only in their beads' colors and deliveries, and shake them with the same luck: every bead ends up in the same place in both. Pouring, tipping and removing take beads in their order until there's no room, whatever their color or delivery. That doesn't stop players from picking out small lots by hand.
+- **A bead remembers its delivery.** It's poured with the number of the current one, which goes up at every 600th shake, and no move changes that. `chart` and `sample` are given a part's beads along with the current number. The marks and warnings that they make of those are only tested.
 - **A plug stays until its part is knocked, set or removed.** No other command frees one, and nor does time. A bead plugs a hole exactly when it's 0.1 or 0.2 mm too big, lands on an open one and has the luck to stick.
-- **Filling an order works exactly when it's open and the bin's beads meet its count and purity.** Those very beads leave, and that order alone is closed and paid, by the rule in NOTES.md. No other command sells a bead or pays a coin, and nor does time. An order is due 300 to 449 shakes after it's posted. Until then it stays open on the same terms, unless it's filled, and then it closes for good. Each shake ends with at least three open.
+- **Filling an order works exactly when it's open and the bin's beads meet its count and purity.** Only their colors count, so old beads do as well as fresh ones. Those very beads leave, and that order alone is closed and paid, by the rule in NOTES.md. No other command sells a bead or pays a coin, and nor does time. An order is due 300 to 449 shakes after it's posted. Until then it stays open on the same terms, unless it's filled, and then it closes for good. Each shake ends with at least three open.
 - **Every loop has a chute,** only a chute feeds the hopper, and no outlet leads to a part that's gone.
 - **Commands do what they're asked.** `build`, `connect`, `set` and `remove` change just the part or outlet that they name, except that outlets to a removed part then lead nowhere. No other command changes a part's setting or connections, and nor does time. `knock` and `set` leave no plug. Only `tip`, `remove` and `fill` take a bead out of its part, and a refused command changes nothing.
-- **A line is carried out once at most,** as the command that it was read as. Nothing else runs a command, and only the clock lets a shake pass. The room's methods for joining, leaving, talking and taking the news leave the works alone.
+- **Only a shake, or a command that's accepted, changes the works.** Joining, leaving, talking, asking a question and being refused leave them just as they were. A line is carried out once at most, as the command that it was read as. Nothing else runs a command, and only the clock lets a shake pass.
 - Purity is worked out as the color's share, rounded down.
 - No lookup or sum can fail in the code for beads, parts, the machine, deliveries and orders, short of a counter overflowing.
 
 ### Only tested
-The proofs start at a command that has been read, and stop before its reply is worded. They take it on trust that Stet's shared state makes one change at a time, and undoes one that fails. Nor would they notice a new function in src/room.stet that edited the machine and wasn't one of Room's methods. These are only tested:
+The proofs start at a command that has been read, and stop before its reply is worded. They take it on trust that Stet's shared state makes one change at a time, and undoes one that fails. They also trust that the function which it's given to list its tables is `Room.visit_tables`, which is proved to leave the works alone. These are only tested:
 - Reading commands, and the text of replies, inspections, charts and news, and that each player gets them in order.
+- That `chart` and `sample` mark and count just the old beads. Random play is compared with a twin machine whose beads are dyed by delivery.
 - That commands other than `fill` are refused only when they should be. Random runs of the machine are compared, bead for bead, with a plain one that shares none of its rules.
 - That `set`, `knock`, `tip` and `remove` report the right numbers.
 - The time between shakes, the odds of landing on a plug or sticking, what's in a delivery, that a seed repeats it, what orders ask for, that no more than three are open, and that most can be filled in time.
