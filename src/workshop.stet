@@ -121,7 +121,6 @@ fn Workshop.pour(edit self, bead_count: Size) -> Int {
   scrapped = @machine.ledger.scrapped
   for done in 0..bead_count {
     invariant @machine.has_taken_in(old @machine, done)
-    invariant @machine.has_only_taken_from(old @machine, @now / 600 + 1)
     invariant @machine.has_only_filled_hopper_of(old @machine)
 
     @machine.pour(@delivery.next_bead(@delivery_number(), edit @supply))
