@@ -13,6 +13,9 @@ None.
 7. Only a shake, or a command that's accepted, changes the works.
 8. Beads remember their delivery. `chart` and `sample` mark a bead as old exactly when it came from an earlier one, however it has moved since.
 9. A bead's delivery never affects where it goes, or whether it fills an order.
+10. The till is never below zero, and always equals what orders have paid, less what it has paid for motors and bills. Nothing is charged twice.
+11. Every scrapped bead either spilled, or is counted as dumped in exactly one delivery.
+12. A motor never lets a bead through an opening that it doesn't fit, and never outlasts its delivery or its part.
 
 ## Other rules
 - A delivery lasts 600 shakes, and has five shapes, each with its own color about 94% of the time. They're drawn afresh, so a color may keep its kind of shape, usually at another size. Beads from the last one stay where they are. Those poured in the shake that announces a delivery belong to it.
@@ -25,9 +28,17 @@ None.
 - A bead that's 0.1 or 0.2 mm too big plugs an open hole one time in three. `knock` and `set` put the plugs at the end of the backlog, and `tip` leaves them.
 - `tip` moves the oldest beads first, as many as fit, and may carry them uphill.
 - `remove` sends a part's beads to the hopper, and to the scrap once that's full. Outlets that led to it then lead nowhere.
-- Three orders of different colors are open. Each lasts 300 to 449 shakes, and is replaced by the next shake once it's filled or has expired. It pays count × (purity − 40) / 10 coins into a common till, however many extra beads were in the bin. Coins are only a score.
+- Three orders of different colors are open. Each lasts 300 to 449 shakes, and is replaced by the next shake once it's filled or has expired. It pays count × (purity − 40) / 10 coins into a common till, however many extra beads were in the bin. The till starts empty, and pays only for motors and bills.
 - The maker takes the whole bin, and doesn't pick beads out by color.
 - Purity is shown rounded down.
+- A bead is dumped when it reaches the scrap by an outlet, a tip or a removal. Fresh beads that spill aren't dumped, even those that a motor brought.
+- A delivery's bill is its dumped beads divided by 4, rounded down, plus 5 coins for each `tip` that moved a bead, to anywhere. A removal isn't a tip. Its profit is what it earned from orders, less its motors and its whole bill, and may be negative. Everything counts in the delivery in which it happens, however old the beads or the order.
+- When a delivery ends, the till pays its bill, but never more than the till holds, or than the delivery earned, before its motors are taken off. The rest is forgiven. Only `motor` is ever refused for want of coins.
+- `motor` costs 500 coins for the hopper and 100 for a sieve, slot, ramp or chute, paid at once, however late it is. It's refused for an unknown part, a bin, a part that has one, or want of coins, in that order.
+- From the next shake, a motor doubles its part's pace, clogged or not, and `inspect` says so at once. No part holds more. It stays through `set`, `knock`, `tip` and `connect`, and ends with its delivery or its part, with no refund.
+- A hopper with a motor takes in 12 fresh beads a shake: the 6 that the seed would have poured anyway, and then 6 more of the same delivery.
+- In the shake that announces a delivery, beads first move with the motors still running, and what's dumped counts in the old one. Then its bill is paid and all motors stop, and then 6 new beads are poured. Everyone hears the old one's account just before the announcement.
+- `books` shows the current delivery, the last five that have ended, newest first, and the best profit of all that have ended. The earliest wins a tie, and that line is left out until one has ended.
 - Anyone may change any part. Everyone else hears of each change, but not of a refusal. Each player gets replies and news in the order that things happened.
 - Commands and names ignore case. A command with a tab or another control character is refused. A player's name is free again once they leave.
 - There's room for 32 parts, counting the hopper, and 200 players. A line of over 400 bytes ends its connection, and so does 5 minutes' silence partway through a line, or a minute's before giving a name. When the house is full, a newcomer takes the place of someone who has sent nothing at all for 5 seconds since connecting.
