@@ -46,6 +46,21 @@ test "a seed's second delivery is the same, whether or not the machine ran" {
   expect busy.delivery == idle.delivery
 }
 
+test "a seed pours the very beads that it always has" {
+  var workshop = Workshop(1), checksum = 0
+  workshop.machine.connect("hopper", :out, :scrap)
+  for _ in 0..1300 {
+    _ = workshop.tick()
+    for one in workshop.machine.parts["hopper"].backlog {
+      for number in [Int(one.length), one.width, one.thickness, Int(one.color), one.delivery] {
+        checksum = (checksum * 211 + number) % 1_000_000_007
+      }
+    }
+  }
+
+  expect checksum == 187_020_100
+}
+
 test "a clog and a full bin are each announced once" {
   var workshop = Workshop(1)
   workshop.machine.build("mesh", :sieve(28))
