@@ -22,6 +22,7 @@ pub type Question =
   | help
   | look
   | orders
+  | books
   | inspect(name: Text)
   | sample(name: Text)
   | chart(name: Text, measure: Measure)
@@ -52,6 +53,7 @@ pub fn parse(line: Str) -> Command fails Misread {
     ["look" | "l"] => :ask(:look)
     ["inspect" | "look" | "l", name] => :ask(:inspect(name))
     ["orders"] => :ask(:orders)
+    ["books"] => :ask(:books)
     ["sample", name] => :ask(:sample(name))
     ["chart", name, measure] => :ask(:chart(name, parse_measure(measure)))
     ["say", _, ..] => :say(line.trim()["say".size..].trim())

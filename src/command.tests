@@ -24,6 +24,7 @@ test parse {
   "inspect a"               => :ask(:inspect("a"))
   "look a"                  => :ask(:inspect("a"))
   "orders"                  => :ask(:orders)
+  "books"                   => :ask(:books)
   "sample a"                => :ask(:sample("a"))
   "chart a length"          => :ask(:chart("a", :length))
   "chart a width"           => :ask(:chart("a", :width))

@@ -5,6 +5,7 @@ data Entry { usage: Text, purpose: Text }
 const entries: List<Entry> = [
   Entry { usage: "look", purpose: "the whole machine, and what's in its way" },
   Entry { usage: "orders", purpose: "what the necklace makers want" },
+  Entry { usage: "books", purpose: "each delivery's profit, and the best so far" },
   Entry { usage: "inspect PART", purpose: "its backlog, purity and plugs" },
   Entry { usage: "sample PART", purpose: "the measurements of its newest beads" },
   Entry { usage: "chart PART MEASURE", purpose: "colors by length, width, thickness or roundness" },

@@ -112,6 +112,7 @@ test "when players tip the same bin at once, only one of them gets its beads" wi
     replies = simulate(only: [], () => tasks.map_index(3, i => send("p{i}", "tip jar scrap\n")))
     expect replies.count(reply => reply.contains("You tipped 100 beads")) == 1
     expect replies.count(reply => reply.contains("You tipped 0 beads")) == 2
+    expect send("p0", "books\n").ends_with("dumped 100, tips 2, bill 35, profit -35.\n")
   })
 }
 
@@ -433,6 +434,7 @@ table Remark  | line: Str {
   help        | "help"
   look        | "look"
   orders      | "orders"
+  books       | "books"
   inspect     | "inspect thin"
   sample      | "sample thin"
   chart       | "chart thin width"
@@ -449,7 +451,7 @@ type Doing = say(Remark) | send_too_much | hang_up
 fn survey() -> Text {
   _ = send("ann", "")
   parts = ["hopper", "thin", "jar"].map(name => "inspect {name}\nchart {name} length\n")
-  send("ann", "look\norders\n{parts.join("")}")
+  send("ann", "look\norders\nbooks\n{parts.join("")}")
 }
 
 test "nobody changes the works by coming, going, talking, asking or being refused" (
@@ -475,5 +477,32 @@ test "nobody changes the works by coming, going, talking, asking or being refuse
     }
 
     expect survey() == before
+  })
+}
+
+test "spills and empty tips cost nothing" with scenarios {
+  with_slow_server(() => {
+    wait_for_shake(40)
+    expect ask("look").ends_with(" + 140 scrapped")
+    expect ask("books")
+      == "Delivery 1 so far: earned 0, motors 0, dumped 0, tips 0, bill 0, profit 0."
+    carry_out(["tip hopper scrap", "tip hopper scrap"])
+    expect ask("books").ends_with("dumped 200, tips 1, bill 55, profit -55.")
+  })
+}
+
+// Sorts the reds out with the slot "thin", and sells them at shake 60.
+fn earn_225_coins() {
+  carry_out(["build slot thin 3.0", "build bin reds", "connect thin through scrap"])
+  carry_out(["connect thin over reds", "connect hopper thin"])
+  wait_for_shake(60)
+  expect ask("fill 1 reds").ends_with("the till has 225.")
+}
+
+test "the books show what an order paid, and what an outlet dumped" with scenarios {
+  with_slow_server(() => {
+    earn_225_coins()
+    expect ask("books")
+      == "Delivery 1 so far: earned 225, motors 0, dumped 364, tips 0, bill 91, profit 134."
   })
 }

@@ -23,7 +23,7 @@ pub spec fn trades_fairly(before: Workshop, action: Action, after: Workshop) -> 
     before.can_fill(number, name) and after.has_filled(before, number, name)
   } else {
     after.machine.ledger.sold == before.machine.ledger.sold
-      and after.coins == before.coins
+      and after.books.till == before.books.till
       and identical(after.board, before.board)
   }
 }
@@ -92,18 +92,18 @@ pub fn act(edit workshop: Workshop, action: Action) -> Text {
     }
     :knock(name) => "knocked {beads(workshop.machine.knock(name))} loose from {name}."
     :tip(name, target) => {
-      moved = workshop.machine.tip(name, target)
+      moved = workshop.tip(name, target)
       left = workshop.machine.part(name).backlog.size
       remark = if left > 0 { ", and had no room for {left} more" } else { "" }
       "tipped {beads(moved)} from {name} into {target_text(target)}{remark}."
     }
     :remove(name) => {
-      salvage = workshop.machine.remove(name)
+      salvage = workshop.remove(name)
       "removed {name}, sending {beads(salvage.returned)} to the hopper and {salvage.scrapped} to the scrap."
     }
     :fill(number, name) => {
       order = workshop.fill(number, name)
-      "filled order {number} from {name}. {order.maker} paid {order.pay()} coins, and the till has {workshop.coins}."
+      "filled order {number} from {name}. {order.maker} paid {order.pay()} coins, and the till has {workshop.books.till}."
     }
   }
 }
@@ -123,6 +123,7 @@ pub fn answer(workshop: Workshop, question: Question) -> Text fails Refusal {
     :help => help.text()
     :look => view.overview(workshop)
     :orders => view.orders(workshop)
+    :books => view.accounts(workshop.books)
     :inspect(name) => view.inspection(workshop.machine, name)
     :sample(name) =>
       study.sample(name, workshop.machine.part(name).backlog, workshop.delivery_number())

@@ -168,7 +168,7 @@ test "beads of the first delivery fill an order in the second, for the usual pay
   expect answer(workshop, :chart("reds", :width)).contains("earlier delivery: 100 of 100.")
   red = workshop.board.orders.entry_list().filter(entry => entry.value.color is :red)[0]
   _ = act(edit workshop, :fill(red.key, "reds"))
-  expect workshop.coins == red.value.count * (red.value.purity - 40) / 10
+  expect workshop.books.till == red.value.count * (red.value.purity - 40) / 10
 }
 
 // One stage of a line: its device, and the outlet that the wanted beads take.

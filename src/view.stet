@@ -1,5 +1,6 @@
 // What players are shown of the workshop.
 import ./bead { Bead, Color, millimeters }
+import ./books { Account, Books }
 import ./device { Device, Outlet, hole_count, kind_name }
 import ./machine { Machine, Part, Refusal, Target }
 import ./order { Order }
@@ -13,7 +14,7 @@ pub fn overview(workshop: Workshop) -> Text {
   machine = workshop.machine
   shakes_left = workshop.shakes_to_next_delivery().with_noun("shake", "shakes")
   var lines: List<Text> = [
-    "Delivery {workshop.delivery_number()} pours for {shakes_left} more. The till has {workshop.coins} coins.",
+    "Delivery {workshop.delivery_number()} pours for {shakes_left} more. The till has {workshop.books.till} coins.",
   ]
   name_width = machine.parts.keys().map(name => name.size).max() else panic("there's a hopper")
   for name, part in machine.parts {
@@ -62,6 +63,14 @@ pub fn orders(workshop: Workshop) -> Text {
 
 fn order_text(order: Order) -> Text {
   "{order.maker} wants {order.count} {order.color} at {order.purity}% purity, for {order.pay()} coins"
+}
+
+pub fn accounts(books: Books) -> Text {
+  "Delivery {books.current.delivery} so far: {account_text(books.current)}."
+}
+
+fn account_text(account: Account) -> Text {
+  "earned {account.earned}, motors {account.motors}, dumped {account.dumped}, tips {account.tips}, bill {account.bill()}, profit {account.profit()}"
 }
 
 pub fn device_text(device: Device) -> Text {

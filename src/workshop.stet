@@ -1,9 +1,10 @@
 // The whole game, and what happens in it as time passes. Time is counted in shakes.
 import random { Rng }
 import ./bead { Bead }
+import ./books { Books }
 import ./delivery { Delivery }
 import ./device { hole_count }
-import ./machine { Machine, Refusal }
+import ./machine { Machine, Refusal, Salvage, Target }
 import ./order { Board, Order, Shortfall }
 
 const first_load = 100  // So there's something to study at once.
@@ -14,7 +15,7 @@ const spill_quiet_shakes = 30  // A spill is only news after this long without o
 pub type Workshop {
   pub machine: Machine = Machine(),
   pub readonly now: Size = 0,
-  pub readonly coins: Int = 0,
+  pub readonly books: Books = Books(),
   pub readonly board: Board = Board(),
   delivery: Delivery,
   last_spill: Int? = none,
@@ -24,7 +25,7 @@ pub type Workshop {
   luck: Rng,
 }
   // Only filling an order pays, and no order ever reopens.
-  claim every method except [fill] { @coins == old @coins }
+  claim every method except [fill] { @books.till == old @books.till }
   claim every method except [tick] { @now == old @now }
   claim every method { @board.reopens_nothing_since(old @board) }
 
@@ -63,7 +64,7 @@ pub spec fn Workshop.has_only_run_since(self, before: Workshop) -> Bool {
   @now == before.now + 1
     and @machine.has_taken_in(before.machine, 6)
     and @machine.has_only_taken_from(before.machine, @now / 600 + 1)
-    and @coins == before.coins
+    and @books.till == before.books.till
     and @board.reopens_nothing_since(before.board)
     and @board.keeps_orders_of(before.board, @now)
     and @board.has_nothing_due(@now)
@@ -84,7 +85,9 @@ pub fn Workshop.tick(edit self) -> List<Event> {
 
   @now += 1
   before = @warnings()
+  scrapped = @machine.ledger.scrapped
   @machine.shake(edit @luck)
+  @books.note_dumped(@machine.ledger.scrapped - scrapped)
   var events = @warnings().filter(warning => not before.has(warning))
   if @now % shakes_per_delivery == 0 {
     @delivery = Delivery(edit @supply)
@@ -139,6 +142,21 @@ fn Workshop.warnings(self) -> List<Event> {
   warnings
 }
 
+// Tips a part, and enters that in the books. Returns how many beads moved.
+pub fn Workshop.tip(edit self, name: Str, target: Target) -> Int fails Refusal {
+  moved = @machine.tip(name, target)
+  if moved > 0 { @books.note_tip() }
+  if target is :scrap { @books.note_dumped(moved) }
+  moved
+}
+
+// Takes a part out, and enters any beads that it dumps in the books.
+pub fn Workshop.remove(edit self, name: Str) -> Salvage fails Refusal {
+  salvage = @machine.remove(name)
+  @books.note_dumped(salvage.scrapped)
+  salvage
+}
+
 // Whether the order is open, and the beads in the bin meet it.
 pub spec fn Workshop.can_fill(self, number: Int, name: Str) -> Bool {
   @board.orders.get(number) is some(order)
@@ -156,7 +174,7 @@ pub spec fn Workshop.has_filled(self, before: Workshop, number: Int, name: Str) 
     and @machine.parts.get(name) is some(emptied)
     and emptied.backlog.is_empty()
     and @machine.has_other_beads_of(before.machine, name, name)
-    and @coins == before.coins + order.count * (order.purity - 40) / 10
+    and @books.till == before.books.till + order.count * (order.purity - 40) / 10
     and @board.next_number == before.board.next_number
     and every other: Int {
       @board.orders.get(other)
@@ -181,6 +199,6 @@ pub fn Workshop.fill(edit self, number: Int, name: Str) -> Order
   if order.shortfall(bin.backlog) is some(shortfall) { fail shortfall }
   @machine.sell(name, order)
   @board.close(number)
-  @coins += order.pay()
+  @books.note_earned(order.pay())
   order
 }
