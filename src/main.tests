@@ -480,7 +480,17 @@ test "nobody changes the works by coming, going, talking, asking or being refuse
   })
 }
 
-test "spills and empty tips cost nothing" with scenarios {
+// Waits until that delivery ends, and returns the line of news just before the next is announced.
+fn closing_line(delivery: Int) -> Text {
+  wait_for_shake(delivery * 600 - 1)
+  wait(1m)
+  news = send("ann", "")
+  announcement = "* Delivery {delivery + 1} starts to pour, with new shapes for every color."
+  at = news.lines().find(announcement) else panic("there's no announcement")
+  news.lines()[at - 1]
+}
+
+test "spills and empty tips cost nothing, and a loss can be the best so far" with scenarios {
   with_slow_server(() => {
     wait_for_shake(40)
     expect ask("look").ends_with(" + 140 scrapped")
@@ -488,6 +498,14 @@ test "spills and empty tips cost nothing" with scenarios {
       == "Delivery 1 so far: earned 0, motors 0, dumped 0, tips 0, bill 0, profit 0."
     carry_out(["tip hopper scrap", "tip hopper scrap"])
     expect ask("books").ends_with("dumped 200, tips 1, bill 55, profit -55.")
+
+    expect closing_line(1)
+      == "* Delivery 1: earned 0, motors 0, dumped 200, tips 1, bill 55, profit -55. The till paid 0 and has 0."
+    expect ask("books").ends_with("\nBest: delivery 1, profit -55.")
+    for shake in [1200, 1800] {
+      wait_for_shake(shake)
+      expect ask("books").ends_with("\nBest: delivery 2, profit 0.")
+    }
   })
 }
 

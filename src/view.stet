@@ -66,8 +66,18 @@ fn order_text(order: Order) -> Text {
 }
 
 pub fn accounts(books: Books) -> Text {
-  "Delivery {books.current.delivery} so far: {account_text(books.current)}."
+  var lines: List<Text> = [
+    "Delivery {books.current.delivery} so far: {account_text(books.current)}.",
+  ]
+  for account in books.recent { lines.push(ended_text(account)) }
+  if books.best is some(best) {
+    lines.push("Best: delivery {best.delivery}, profit {best.profit()}.")
+  }
+
+  lines.join("\n")
 }
+
+fn ended_text(account: Account) -> Text { "Delivery {account.delivery}: {account_text(account)}." }
 
 fn account_text(account: Account) -> Text {
   "earned {account.earned}, motors {account.motors}, dumped {account.dumped}, tips {account.tips}, bill {account.bill()}, profit {account.profit()}"
@@ -118,6 +128,8 @@ fn main_color(beads: [Bead]) -> Text {
 
 pub fn event_text(event: Event) -> Text {
   match event {
+    :delivery_ended(closing) =>
+      "{ended_text(closing.account)} The till paid {closing.paid} and has {closing.till}."
     :new_delivery(number) => "Delivery {number} starts to pour, with new shapes for every color."
     :spilling => "The hopper is full, and fresh beads are spilling into the scrap."
     :clogging(name) => "Half of the holes in {name} are plugged. Someone should knock it."

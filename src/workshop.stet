@@ -1,7 +1,7 @@
 // The whole game, and what happens in it as time passes. Time is counted in shakes.
 import random { Rng }
 import ./bead { Bead }
-import ./books { Books }
+import ./books { Books, Closing }
 import ./delivery { Delivery }
 import ./device { hole_count }
 import ./machine { Machine, Refusal, Salvage, Target }
@@ -25,11 +25,12 @@ pub type Workshop {
   luck: Rng,
 }
   // Only filling an order pays, and no order ever reopens.
-  claim every method except [fill] { @books.till == old @books.till }
+  claim every method except [fill] { @books.till <= old @books.till }
   claim every method except [tick] { @now == old @now }
   claim every method { @board.reopens_nothing_since(old @board) }
 
 pub type Event =
+  | delivery_ended(Closing)
   | new_delivery(number: Int)
   | spilling
   | clogging(name: Text)
@@ -58,13 +59,13 @@ pub fn Workshop.shakes_to_next_delivery(self) -> Int {
 }
 
 // Whether one shake has passed, in which six beads of the current delivery were poured, no part was
-// changed, no plug came loose and nothing was sold or paid. Just the orders that were due have
-// closed, and none reopened.
+// changed, no plug came loose and nothing was sold, or paid unless a delivery ended. Just the
+// orders that were due have closed, and none reopened.
 pub spec fn Workshop.has_only_run_since(self, before: Workshop) -> Bool {
   @now == before.now + 1
     and @machine.has_taken_in(before.machine, 6)
     and @machine.has_only_taken_from(before.machine, @now / 600 + 1)
-    and @books.till == before.books.till
+    and (@now % 600 == 0 or @books.till == before.books.till)
     and @board.reopens_nothing_since(before.board)
     and @board.keeps_orders_of(before.board, @now)
     and @board.has_nothing_due(@now)
@@ -90,6 +91,7 @@ pub fn Workshop.tick(edit self) -> List<Event> {
   @books.note_dumped(@machine.ledger.scrapped - scrapped)
   var events = @warnings().filter(warning => not before.has(warning))
   if @now % shakes_per_delivery == 0 {
+    events.push(:delivery_ended(@books.close()))
     @delivery = Delivery(edit @supply)
     events.push(:new_delivery(@delivery_number()))
   }

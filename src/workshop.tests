@@ -1,4 +1,5 @@
 import ./bead { Color }
+import ./books { Account }
 import ./play
 import ./steps { Step, opening }
 
@@ -34,7 +35,8 @@ test "a new delivery comes every 600 shakes" {
   workshop.machine.connect("hopper", :out, :scrap)
   first = workshop.delivery
   expect workshop.run(599).is_empty() and workshop.shakes_to_next_delivery() == 1
-  expect workshop.run(1) == [:new_delivery(2)]
+  closing = Closing { account: Account { delivery: 1, dumped: 100 + 599 * 6 }, paid: 0, till: 0 }
+  expect workshop.run(1) == [:delivery_ended(closing), :new_delivery(2)]
   expect workshop.delivery != first
 }
 
