@@ -54,7 +54,7 @@ pub fn Device.capacity(self) -> Int {
   }
 }
 
-// Returns how many beads the part can handle in one shake.
+// Returns how many beads the part can handle in one shake, without a motor.
 pub fn Device.pace(self, plug_count: Int) -> Int {
   // These are the numbers in README.md's table.
   claim if self is :hopper { result == 10 }

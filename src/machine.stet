@@ -22,11 +22,17 @@ pub data Part {
   backlog: List<Bead> = [],  // the oldest first
   plugs: List<Bead> = [],
   links: Map<Outlet, Target> = Map(),
+  has_motor: Bool = false,
 }
 
 pub fn Part.load(self) -> Int { @backlog.size + @plugs.size }
 
 pub fn Part.is_full(self) -> Bool { @load() >= @device.capacity() }
+
+// Returns how many beads the part can handle in one shake.
+pub fn Part.pace(self) -> Int {
+  @device.pace(@plugs.size) * (if @has_motor { 2 } else { 1 })
+}
 
 pub spec fn Part.copies_of(self, bead: Bead) -> Int {
   @backlog.count_of(bead) + @plugs.count_of(bead)
@@ -216,8 +222,7 @@ pub fn Machine.shake(edit self, edit rng: Rng) {
   }
 
   spec start = self
-  turns =
-    @parts.map((name, part) => (name, min(part.backlog.size, part.device.pace(part.plugs.size))))
+  turns = @parts.map((name, part) => (name, min(part.backlog.size, part.pace())))
   prove turns.size == start.parts.size
   prove every i, turn in turns {
     turn.0 == start.parts.key_at(i) and turn.1 == start.parts.value_at(i).front_size()
@@ -398,6 +403,16 @@ pub fn Machine.adjust(edit self, name: Str, device: Device) fails Refusal {
   if kind_name(@part(name).device) != kind_name(device) { fail Refusal.not_adjustable(name) }
   _ = @loosen_plugs(name)
   @parts[name].device = device
+}
+
+pub fn Machine.start_motor(edit self, name: Str) {
+  proved require @parts.has(name)
+
+  @parts[name].has_motor = true
+}
+
+pub fn Machine.stop_motors(edit self) {
+  for name in @parts.keys() { @parts[name].has_motor = false }
 }
 
 // Carries as much of a part's backlog to the target as fits there. Returns how many beads that was.

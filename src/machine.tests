@@ -85,6 +85,8 @@ test "each kind of part holds and handles as many beads as README.md says" {
   )
   var machine = machine_with([("it", device)])
   for outlet in device.outlets() { machine.connect("it", outlet, :scrap) }
+  speed = each(1, 2)
+  if speed == 2 { machine.start_motor("it") }
   bead = each(small, large)
   for _ in 0..2 {
     for _ in 0..150 { machine.pour(bead) }
@@ -94,7 +96,7 @@ test "each kind of part holds and handles as many beads as README.md says" {
 
   expect machine.parts["it"].load() == capacity
   machine.run(1)
-  expect machine.parts["it"].load() == capacity - pace
+  expect machine.parts["it"].load() == capacity - pace * speed
 }
 
 test "the hopper holds 200 beads, and handles 10 a shake" {
@@ -110,6 +112,8 @@ test "a sieve or a slot handles one bead fewer for every two plugs" {
   var machine = machine_with([("mesh", each(Device.sieve(30), Device.slot(30)))])
   var rng = random.new(1)
   machine.connect("mesh", :over, :scrap)
+  speed = each(1, 2)
+  if speed == 2 { machine.start_motor("mesh") }
   for plug_count, pace in [10, 10, 9, 9, 8, 8, 7, 7, 6, 6, 5, 5, 4] {
     while machine.parts["mesh"].plugs.size < plug_count {
       machine.pour(near_fit)
@@ -120,7 +124,7 @@ test "a sieve or a slot handles one bead fewer for every two plugs" {
     for _ in 0..20 { machine.pour(large) }
     _ = machine.tip(hopper, :part("mesh"))
     machine.shake(edit rng)
-    expect machine.tip("mesh", :scrap) == 20 - pace
+    expect machine.tip("mesh", :scrap) == 20 - pace * speed
   }
 }
 

@@ -66,7 +66,7 @@ spec fn Machine.has_plugged(self, before: Machine, name: Str) -> Bool {
 }
 
 // How many beads are far enough forward to be handled in the next shake.
-spec fn Part.front_size(self) -> Int { max(0, min(@backlog.size, @device.pace(@plugs.size))) }
+spec fn Part.front_size(self) -> Int { max(0, min(@backlog.size, @pace())) }
 
 // Whether the bead is among the part's first `count`, and has the shape for an outlet that leads to
 // the target.

@@ -64,7 +64,8 @@ fn Plain.put(edit self, one: Bead, target: Target) -> Bool {
 fn Plain.shake(edit self, edit rng: Rng) {
   before = copy @parts
   for name, part in before {
-    for one in part.backlog.first_items(row_of(part).1) {
+    pace = row_of(part).1
+    for one in part.backlog.first_items(if part.has_motor { pace + pace } else { pace }) {
       hole = rng.below(12)
       if outlet_of(@parts[name], hole, rng.below(3) == 0) is some(outlet) {
         if part.links.get(outlet) is not some(target) or not @put(one, target) { break }
@@ -134,6 +135,8 @@ type Step =
   | knock(Spot)
   | tip(Spot, Target)
   | remove(Spot)
+  | start_motor(Spot)
+  | stop_motors
   | pour(List<Bead>)
   | shake(seed: u64)
 
@@ -149,7 +152,7 @@ fn any_step(edit rng: Rng) -> Step {
   size = rng.between(29, 33)
   device = [Device.sieve(size), :slot(size), :ramp(size * 2), :chute, :bin][rng.below(5)]
   target: Target = if rng.below(6) == 0 { :scrap } else { :part(Spot.all[rng.below(6)].name) }
-  match rng.below(40) {
+  match rng.below(43) {
     0..=3 => :build(spot, device)
     4..=19 => :connect(spot, Outlet.all[rng.below(5)], target)
     20..=21 => :adjust(spot, device)
@@ -157,6 +160,8 @@ fn any_step(edit rng: Rng) -> Step {
     23..=25 => :tip(spot, target)
     26 => :remove(spot)
     27..=29 => :pour(List.filled_by(rng.below(100), _ => any_bead(edit rng)))
+    30..=31 => :start_motor(spot)
+    32 => :stop_motors
     else => :shake(u64(rng.below(1_000_000)))
   }
 }
@@ -185,6 +190,8 @@ fn Plain.take_step(edit self, step: Step) {
     }
     :tip(spot, target) => @tip(spot.name, target)
     :remove(spot) => @remove(spot.name)
+    :start_motor(spot) => if @parts.has(spot.name) { @parts[spot.name].has_motor = true }
+    :stop_motors => for name in @parts.keys() { @parts[name].has_motor = false }
     :pour(beads) => for one in beads {
       if not @put(one, :part("hopper")) { @scrapped += 1 }
     }
@@ -203,6 +210,8 @@ fn take_step(edit real: Machine, step: Step) {
     :knock(spot) => _ = real.knock(spot.name)
     :tip(spot, target) => _ = real.tip(spot.name, target)
     :remove(spot) => _ = real.remove(spot.name)
+    :start_motor(spot) => if real.parts.has(spot.name) { real.start_motor(spot.name) }
+    :stop_motors => real.stop_motors()
     :pour(beads) => for one in beads { real.pour(one) }
     :shake(seed) => {
       var rng = random.new(seed)
@@ -214,7 +223,7 @@ fn take_step(edit real: Machine, step: Step) {
 test "the machine agrees with a plain one, bead for bead and refusal for refusal" (seed: u64) {
   var rng = random.new(seed), real = Machine()
   var plain = Plain { parts: Map.of_pairs([("hopper", Part { device: :hopper })]) }
-  for _ in 0..400 {
+  for _ in 0..430 {
     step = any_step(edit rng)
     var real_refused = false, plain_refused = false
     take_step(edit real, step) catch _ { real_refused = true }

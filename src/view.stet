@@ -37,7 +37,7 @@ pub fn inspection(machine: Machine, name: Str) -> Text fails Refusal {
   contents = if part.device is :bin {
     "holds {count}"
   } else {
-    "has a backlog of {count}, and handles {part.device.pace(part.plugs.size)} a shake"
+    "has a backlog of {count}, and handles {part.pace()} a shake"
   }
 
   var lines: List<Text> = ["{name} ({device_text(part.device)}) {contents}."]
@@ -110,6 +110,7 @@ fn status(machine: Machine, part: Part) -> Text {
   if part.device is :bin { return main_color(part.backlog) }
   var notes = part.device.outlets().map(outlet => link_text(machine, part, outlet))
   if not part.plugs.is_empty() { notes.push("{part.plugs.size}/{hole_count} plugged") }
+  if part.has_motor { notes.push("motor") }
   notes.join(", ")
 }
 

@@ -63,6 +63,10 @@ test "plugs are counted and shown apart from the backlog, and slow the part down
     """
   expect overview(workshop).contains("3/40  through > NOWHERE, over > scrap, 2/12 plugged\n")
   expect overview(workshop).contains(" poured = 3 in the works + ")
+
+  workshop.machine.start_motor("mesh")
+  expect inspection(workshop.machine, "mesh").contains(", and handles 18 a shake.\n")
+  expect overview(workshop).contains("over > scrap, 2/12 plugged, motor\n")
 }
 
 test "the overview shows a bin's purity, and accounts for its beads once they're sold" {
