@@ -31,6 +31,13 @@ pub fn Books.note_earned(edit self, coins: Size) {
   @current.earned += coins
 }
 
+pub fn Books.pay_for_motor(edit self, price: Size) {
+  proved require price <= @till
+
+  @till -= price
+  @current.motors += price
+}
+
 pub fn Books.note_dumped(edit self, bead_count: Size) { @current.dumped += bead_count }
 
 pub fn Books.note_tip(edit self) { @current.tips += 1 }

@@ -16,6 +16,7 @@ pub type Action =
   | knock(name: Text)
   | tip(name: Text, target: Target)
   | remove(name: Text)
+  | motor(name: Text)
   | fill(number: Int, name: Text)
 
 pub type Question =
@@ -48,6 +49,7 @@ pub fn parse(line: Str) -> Command fails Misread {
     ["knock", name] => :act(:knock(name))
     ["tip", name, target] => :act(:tip(name, parse_target(target)))
     ["remove", name] => :act(:remove(name))
+    ["motor", name] => :act(:motor(name))
     ["fill", number, name] if number.to_int() is some(parsed) => :act(:fill(parsed, name))
     ["help"] => :ask(:help)
     ["look" | "l"] => :ask(:look)

@@ -17,6 +17,7 @@ test parse {
   "tip a b"                 => :act(:tip("a", :part("b")))
   "tip a SCRAP"             => :act(:tip("a", :scrap))
   "remove a"                => :act(:remove("a"))
+  "motor a"                 => :act(:motor("a"))
   "fill 12 a"               => :act(:fill(12, "a"))
   "help"                    => :ask(:help)
   "look"                    => :ask(:look)

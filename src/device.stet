@@ -4,6 +4,8 @@ must only panic explicitly
 import ./bead { Bead, Color, Tenths, max_tenths }
 
 pub const hole_count = 12
+pub const hopper_motor_price = 500
+pub const other_motor_price = 100
 
 // A bead that's too big for a hole by no more than this may plug it.
 const near_fit_tenths = 2
@@ -70,6 +72,15 @@ pub fn Device.pace(self, plug_count: Int) -> Int {
     :sieve(_) | :slot(_) => 10 - plug_count / 2
     :ramp(_) | :chute => 4
     :bin => 0
+  }
+}
+
+// It's none for a part that can't take a motor.
+pub fn Device.motor_price(self) -> Size? {
+  match self {
+    :hopper => hopper_motor_price
+    :sieve(_) | :slot(_) | :ramp(_) | :chute => other_motor_price
+    :bin => none
   }
 }
 

@@ -31,6 +31,7 @@ const entries: List<Entry> = [
   Entry { usage: "knock PART", purpose: "frees the near fits that plug its holes" },
   Entry { usage: "tip PART TO", purpose: "empties it into another part, or scrap" },
   Entry { usage: "remove PART", purpose: "takes it out, and returns its beads to the hopper" },
+  Entry { usage: "motor PART", purpose: "doubles its pace until the delivery ends, for a price" },
   Entry { usage: "fill NUMBER BIN", purpose: "hands over the whole bin, if it meets that order" },
   Entry { usage: "say MESSAGE", purpose: "talks to everyone" },
   Entry { usage: "who", purpose: "lists the players" },

@@ -49,6 +49,9 @@ pub type Refusal =
   | no_holes(name: Text)
   | same_part
   | not_a_bin(name: Text)
+  | bin_takes_no_motor
+  | already_has_motor(name: Text)
+  | too_few_coins(price: Int, till: Int)
 
 pub type Machine { pub readonly parts: Map<Text, Part>, pub readonly ledger: Ledger = Ledger() }
   // No bead is duplicated or lost: each one that came in is in one part, or has left, once.

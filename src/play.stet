@@ -23,7 +23,7 @@ pub spec fn trades_fairly(before: Workshop, action: Action, after: Workshop) -> 
     before.can_fill(number, name) and after.has_filled(before, number, name)
   } else {
     after.machine.ledger.sold == before.machine.ledger.sold
-      and after.books.till == before.books.till
+      and (action is :motor(_) or after.books.till == before.books.till)
       and identical(after.board, before.board)
   }
 }
@@ -48,7 +48,7 @@ pub spec fn changes_layout_as_asked(before: Machine, action: Action, after: Mach
     :set(name, _) =>
       after.parts.get(name) is some(part) and after.has_fitted(before, name, part.device)
     :remove(name) => after.has_taken_out(before, name)
-    :knock(_) | :tip(_, _) | :fill(_, _) => after.has_layout_of(before)
+    :knock(_) | :tip(_, _) | :fill(_, _) | :motor(_) => after.has_layout_of(before)
   }
 }
 
@@ -101,6 +101,10 @@ pub fn act(edit workshop: Workshop, action: Action) -> Text {
       salvage = workshop.remove(name)
       "removed {name}, sending {beads(salvage.returned)} to the hopper and {salvage.scrapped} to the scrap."
     }
+    :motor(name) => {
+      price = workshop.hire_motor(name)
+      "hired a motor for {name}, for {price} coins. The till has {workshop.books.till}."
+    }
     :fill(number, name) => {
       order = workshop.fill(number, name)
       "filled order {number} from {name}. {order.maker} paid {order.pay()} coins, and the till has {workshop.books.till}."
@@ -149,6 +153,9 @@ pub fn refusal_text(refusal: Refusal) -> Text {
     :no_holes(name) => "{name} has no holes to plug."
     :same_part => "You can't tip a part into itself."
     :not_a_bin(name) => "Orders are filled from bins, and {name} isn't one."
+    :bin_takes_no_motor => "A bin can't take a motor."
+    :already_has_motor(name) => "{name} already has a motor."
+    :too_few_coins(price, till) => "That motor costs {price} coins, and the till has {till}."
   }
 }
 

@@ -92,6 +92,7 @@ pub fn Workshop.tick(edit self) -> List<Event> {
   var events = @warnings().filter(warning => not before.has(warning))
   if @now % shakes_per_delivery == 0 {
     events.push(:delivery_ended(@books.close()))
+    @machine.stop_motors()
     @delivery = Delivery(edit @supply)
     events.push(:new_delivery(@delivery_number()))
   }
@@ -157,6 +158,17 @@ pub fn Workshop.remove(edit self, name: Str) -> Salvage fails Refusal {
   salvage = @machine.remove(name)
   @books.note_dumped(salvage.scrapped)
   salvage
+}
+
+// Hires a motor until the delivery ends. Returns what it cost.
+pub fn Workshop.hire_motor(edit self, name: Str) -> Int fails Refusal {
+  part = @machine.part(name)
+  price = part.device.motor_price() else fail Refusal.bin_takes_no_motor
+  if part.has_motor { fail Refusal.already_has_motor(name) }
+  if price > @books.till { fail Refusal.too_few_coins(price, @books.till) }
+  @books.pay_for_motor(price)
+  @machine.start_motor(name)
+  price
 }
 
 // Whether the order is open, and the beads in the bin meet it.
