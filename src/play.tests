@@ -2,7 +2,7 @@ import ./bead { Bead, Color, Tenths }
 import ./device { Device, Luck, Outlet }
 import ./machine { Part, Target }
 import ./name { Name }
-import ./steps { Step, opening }
+import ./steps { Step, opening, sell_planted_beads }
 import ./study { Measure }
 
 fn take_step(edit workshop: Workshop, step: Step) {
@@ -59,28 +59,56 @@ test "whatever players do, a seed pours the same beads" (seed: u64, steps: List<
   var idle = Workshop(seed), busy = Workshop(seed)
   for step in opening + steps { take_step(edit busy, step) }
 
-  // Filling an order brings the next one forward.
-  (number, order) = busy.board.orders.map((number, order) => (number, copy order))[0]
-  _ = act(edit busy, :build("jar", :bin))
-  _ = act(edit busy, :tip("hopper", :scrap))
-  for _ in 0..order.count {
-    busy.machine.pour(Bead {
-      length: 30,
-      width: 30,
-      thickness: 30,
-      color: order.color,
-      delivery: 1,
-    })
-  }
-
-  _ = act(edit busy, :tip("hopper", :part("jar")))
-  _ = act(edit busy, :fill(number, "jar"))
+  sell_planted_beads(edit busy)  // Filling an order brings the next one forward.
 
   for shake_count in [0, 600] {
     for _ in 0..shake_count { _ = busy.tick() }
     while idle.now < busy.now { _ = idle.tick() }
     beads = next_beads(busy)
     expect beads.size == 3 * 6 and beads == next_beads(idle)
+  }
+}
+
+// Ten shakes before its first delivery ends, its empty hopper leads to the scrap, and gets a motor.
+fn workshop_with_hopper_motor(seed: u64) -> Workshop {
+  var workshop = Workshop(seed)
+  while workshop.now < 590 {
+    if workshop.books.till < 500 { sell_planted_beads(edit workshop) }
+    _ = workshop.tick()
+  }
+
+  _ = act(edit workshop, :tip("hopper", :scrap))
+  _ = act(edit workshop, :connect("hopper", :out, :scrap))
+  left = workshop.books.till - 500
+  expect act(edit workshop, :motor("hopper"))
+    == "hired a motor for hopper, for 500 coins. The till has {left}."
+  workshop
+}
+
+test "a hopper with a motor takes in 12 beads a shake, until the next delivery pours" {
+  var workshop = workshop_with_hopper_motor(1)
+  expect answer(workshop, :inspect("hopper")).contains("handles 20 a shake")
+  dumped = workshop.books.current.dumped
+  for bead_count in List.filled(9, 12) + [6] {
+    poured = workshop.machine.ledger.poured
+    _ = workshop.tick()
+    expect workshop.machine.ledger.poured == poured + bead_count
+  }
+
+  expect workshop.books.recent[0].dumped == dumped + 108 and workshop.books.current.dumped == 0
+}
+
+test "a motor adds to a seed's beads, and changes no delivery" (seed: u64) {
+  var busy = workshop_with_hopper_motor(seed), idle = Workshop(seed)
+  _ = act(edit idle, :connect("hopper", :out, :scrap))
+  while idle.now < busy.now { _ = idle.tick() }
+  while busy.now < 1210 {
+    _ = idle.tick()
+    _ = busy.tick()
+    usual = idle.machine.parts["hopper"].backlog
+    beads = busy.machine.parts["hopper"].backlog
+    expect beads[..6] == usual and beads[6..] != usual
+    expect beads.size == if busy.now < 600 { 12 } else { 6 }
   }
 }
 

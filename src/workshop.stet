@@ -4,7 +4,7 @@ import ./bead { Bead }
 import ./books { Books, Closing }
 import ./delivery { Delivery }
 import ./device { hole_count }
-import ./machine { Machine, Refusal, Salvage, Target }
+import ./machine { Machine, Refusal, Salvage, Target, hopper }
 import ./order { Board, Order, Shortfall }
 
 const first_load = 100  // So there's something to study at once.
@@ -58,12 +58,13 @@ pub fn Workshop.shakes_to_next_delivery(self) -> Int {
   shakes_per_delivery - @now % shakes_per_delivery
 }
 
-// Whether one shake has passed, in which six beads of the current delivery were poured, no part was
-// changed, no plug came loose and nothing was sold, or paid unless a delivery ended. Just the
+// Whether one shake has passed, in which 6 or 12 beads of the current delivery were poured, no part
+// was changed, no plug came loose and nothing was sold, or paid unless a delivery ended. Just the
 // orders that were due have closed, and none reopened.
 pub spec fn Workshop.has_only_run_since(self, before: Workshop) -> Bool {
+  is_doubled = before.machine.parts[hopper].has_motor and @now % 600 != 0
   @now == before.now + 1
-    and @machine.has_taken_in(before.machine, 6)
+    and @machine.has_taken_in(before.machine, if is_doubled { 12 } else { 6 })
     and @machine.has_only_taken_from(before.machine, @now / 600 + 1)
     and (@now % 600 == 0 or @books.till == before.books.till)
     and @board.reopens_nothing_since(before.board)
@@ -97,7 +98,8 @@ pub fn Workshop.tick(edit self) -> List<Event> {
     events.push(:new_delivery(@delivery_number()))
   }
 
-  if @pour(beads_per_shake) > 0 {
+  extra_count = if @machine.parts[hopper].has_motor { beads_per_shake } else { 0 }
+  if @pour(beads_per_shake, extra_count) > 0 {
     is_old_news = @last_spill is some(spill) and @now - spill <= spill_quiet_shakes
     if not is_old_news { events.push(:spilling) }
     @last_spill = @now
@@ -118,18 +120,21 @@ fn Workshop.renew_orders(edit self) -> List<Event> {
   events
 }
 
-// Returns how many of the beads spilled.
-fn Workshop.pour(edit self, bead_count: Size) -> Int {
-  claim @machine.has_taken_in(old @machine, bead_count)
+// Pours the seed's next beads, and then the extra ones that a motor brings. Those leave the supply
+// alone, or a motor would change every later delivery. Returns how many beads spilled.
+fn Workshop.pour(edit self, bead_count: Size, extra_count: Size = 0) -> Int {
+  claim @machine.has_taken_in(old @machine, bead_count + extra_count)
   claim @machine.has_only_taken_from(old @machine, @now / 600 + 1)
   claim @machine.has_only_filled_hopper_of(old @machine)
 
   scrapped = @machine.ledger.scrapped
-  for done in 0..bead_count {
+  number = @delivery_number()
+  for done in 0..bead_count + extra_count {
     invariant @machine.has_taken_in(old @machine, done)
     invariant @machine.has_only_filled_hopper_of(old @machine)
 
-    @machine.pour(@delivery.next_bead(@delivery_number(), edit @supply))
+    edit rng = if done < bead_count { @supply } else { @luck }
+    @machine.pour(@delivery.next_bead(number, edit rng))
   }
 
   @machine.ledger.scrapped - scrapped
