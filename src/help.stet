@@ -1,4 +1,6 @@
 // The game's instructions.
+import ./books { dumped_per_coin, tip_price }
+import ./device { hopper_motor_price, other_motor_price }
 
 data Entry { usage: Text, purpose: Text }
 
@@ -43,6 +45,16 @@ const introduction = """
   can see color, but in each delivery every color mostly comes in one shape.
   """
 
+const prices = """
+  A delivery's profit is what orders paid during it, less its motors and its bill.
+  A motor costs {other_motor_price} coins for a sieve, slot, ramp or chute. It costs {hopper_motor_price} for the
+  hopper, which then also takes in twice as many beads. Building is free.
+  The bill is 1 coin for every {dumped_per_coin} beads dumped in the scrap by an outlet, a tip or a
+  removal, plus {tip_price} coins for each tip that moves a bead. Spills are free.
+  When a delivery ends, the till pays its bill, but no more than that delivery
+  earned, or than the till holds. The rest is forgiven.
+  """
+
 const first_steps = """
   Roundness is thickness as a percentage of length. A first machine might be:
     chart hopper width
@@ -57,10 +69,13 @@ fn lines(shown: [Entry]) -> Text {
   shown.map(entry => "  {entry.usage.pad_end(25)}{entry.purpose}").join("\n")
 }
 
-pub fn text() -> Text { "{introduction}\n{lines(entries)}\n{first_steps}" }
+pub fn text() -> Text { "{introduction}\n{lines(entries)}\n{prices}\n{first_steps}" }
 
 // Says how to use a command that was given the wrong words.
 pub fn advice(verb: Str?) -> Text {
   matching = entries.filter(entry => entry.usage.words().first() == verb)
   if matching.is_empty() { "That isn't a command. Try help." } else { "Try:\n{lines(matching)}" }
 }
+
+expect text()
+  .contains(each("  books ", "  motor PART ", "100 coins", "500 for", "every 4 beads", "5 coins"))
