@@ -85,6 +85,22 @@ fn workshop_with_hopper_motor(seed: u64) -> Workshop {
   workshop
 }
 
+test "a motor can take the till's last coin" {
+  var workshop = Workshop(1)
+  while workshop.books.till == 0 or workshop.books.till % 100 != 0 {
+    sell_planted_beads(edit workshop)
+    _ = workshop.tick()
+  }
+
+  for _ in 0..workshop.books.till / 100 {
+    for action in [Action.build("a", :chute), :motor("a"), :remove("a")] {
+      _ = act(edit workshop, action)
+    }
+  }
+
+  expect workshop.books.till == 0
+}
+
 test "a hopper with a motor takes in 12 beads a shake, until the next delivery pours" {
   var workshop = workshop_with_hopper_motor(1)
   expect answer(workshop, :inspect("hopper")).contains("handles 20 a shake")
@@ -139,6 +155,7 @@ test "a tip and a removal say how many beads went where" {
   for _ in 0..22 { _ = workshop.tick() }  // That leaves room for 8 in the hopper.
   expect act(edit workshop, :remove("mesh"))
     == "removed mesh, sending 8 beads to the hopper and 32 to the scrap."
+  expect answer(workshop, :books).ends_with("dumped 32, tips 1, bill 13, profit -13.")
 }
 
 expect refusal_text(:no_such_outlet("jar", [])) == "jar has no outlet, but you can tip it."

@@ -1,7 +1,8 @@
 import ./bead { Color }
 import ./books { Account }
+import ./command { Action }
 import ./play
-import ./steps { Step, opening }
+import ./steps { Spot, Step, opening, sell_planted_beads }
 
 // Returns the events, apart from those about orders.
 fn Workshop.run(edit self, shake_count: Int) -> List<Event> {
@@ -161,5 +162,111 @@ test "whatever players do, just the beads of earlier deliveries are shown as old
       twins.take_step(step)
       for name in twins.real.machine.parts.keys() { twins.expect_old_beads_are_marked(name) }
     }
+  }
+}
+
+// A workshop, and a clerk who keeps plain books for it, from NOTES.md. He forgets no delivery, and
+// finds the dumped beads by counting those that are left.
+type Clerk { real: Workshop, pages: List<Page> = [Page {}], motors: Set<Text> = Set() }
+
+data Page { earned: Int = 0, motors: Int = 0, dumped: Int = 0, tips: Int = 0, paid: Int = 0 }
+
+fn Page.bill(self) -> Int { @dumped / 4 + 5 * @tips }
+
+fn Page.profit(self) -> Int { @earned - @motors - @bill() }
+
+fn held(machine: Machine) -> Int { machine.parts.values().sum(part => part.load()) }
+
+fn Clerk.page(self) -> edit Page { @pages[@pages.size - 1] }
+
+fn Clerk.till(self) -> Int { @pages.sum(page => page.earned - page.motors - page.paid) }
+
+fn Clerk.tick(edit self) {
+  var shaken = copy @real.machine, luck = copy @real.luck
+  shaken.shake(edit luck)
+  dumped = held(@real.machine) - held(shaken)
+  @page().dumped += dumped
+  _ = @real.tick()
+  if @real.now % 600 != 0 { return }
+  paid = [@page().bill(), @page().earned, @till()].sorted()[0]
+  @page().paid = paid
+  @pages.push(Page {})
+  @motors = Set()
+}
+
+fn Clerk.act(edit self, action: Action) {
+  before = copy @real.machine
+  _ = play.act(edit @real, action) catch _ { return }
+  dumped = held(before) - held(@real.machine)
+  @page().dumped += dumped
+  if action is :tip(_, _) and @real.machine.parts != before.parts { @page().tips += 1 }
+  if action is :remove(name) { @motors.swap_remove(name) }
+}
+
+fn Clerk.sell(edit self) {
+  order = copy (@real.board.orders.values().first() else return)
+  dumped = @real.machine.parts["hopper"].load()
+  sell_planted_beads(edit @real)
+  @page().earned += order.count * (order.purity - 40) / 10
+  @page().dumped += dumped
+  @page().tips += if dumped > 0 { 2 } else { 1 }
+}
+
+fn Clerk.hire(edit self, name: Str) {
+  price = if name == "hopper" { 500 } else { 100 }
+  if @real.machine.parts.get(name)?.device is none | some(:bin)
+      or @motors.has(name)
+      or @till() < price {
+    expect play.act(edit @real, :motor(name)) fails _
+    return
+  }
+
+  _ = play.act(edit @real, :motor(name))
+  @page().motors += price
+  @motors.add(name)
+}
+
+fn Clerk.books(self) -> Text {
+  var lines = List<Text>()
+  for at, page in reverse @pages {
+    so_far = if lines.is_empty() { " so far" } else { "" }
+    lines.push(
+      "Delivery {at + 1}{so_far}: earned {page.earned}, motors {page.motors}, dumped {page.dumped}, tips {page.tips}, bill {page.bill()}, profit {page.profit()}."
+    )
+  }
+
+  lines.truncate(1 + 5)
+  profits = @pages[..@pages.size - 1].map(page => page.profit())
+  if profits.max() is some(best) and profits.find(best) is some(at) {
+    lines.push("Best: delivery {at + 1}, profit {best}.")
+  }
+
+  lines.join("\n")
+}
+
+type Dealing = step(Step) | sell | hire(Spot) | end_delivery
+
+fn Clerk.deal(edit self, dealing: Dealing) {
+  match dealing {
+    :sell | :step(:fill(_, _)) => @sell()
+    :step(step) => {
+      for _ in 0..step.shake_count() { @tick() }
+      if step.action(@real.machine) is some(action) { @act(action) }
+    }
+    :hire(spot) => @hire(spot.name)
+    :end_delivery => for _ in 0..600 - @real.now % 600 { @tick() }
+  }
+
+  expect play.answer(@real, :books) == @books() and @real.books.till == @till() >= 0
+  expect @real.machine.parts.all((name, part) => part.has_motor == @motors.has(name))
+}
+
+test "whatever players do, the books, the till and the motors agree with a clerk's" (
+  seed: u64,
+  dealings: List<Dealing>,
+) {
+  var clerk = Clerk { real: Workshop(seed) }
+  for dealing in opening.map(step => Dealing.step(step)) + [:sell, :sell] + dealings {
+    clerk.deal(dealing)
   }
 }
