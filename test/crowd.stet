@@ -60,11 +60,14 @@ fn main() {
   var latecomer = listener.wrap_outgoing(turned_away.id(), 30s)
   _ = await_line(edit latecomer, "The workshop is full.")
   fill_the_floor(edit players[0])
+  _ = await_line(edit players[0], "The till paid 0 and has 0.")
 
   tasks.each(edit players, (n, player) => {
     for _ in 0..3 {
       _ = ask(edit player, "knock mesh", "You knocked")
       _ = ask(edit player, "chart b{n % bin_count} length", "The length of the newest 100")
+      _ = ask(edit player, "motor mesh", "That motor costs 100 coins, and the till has 0.")
+      _ = ask(edit player, "books", "Best: delivery 1, profit 0.")
       if audit(edit player) < bin_count * 200 { panic("beads are missing") }
     }
   })
