@@ -23,6 +23,7 @@ pub type Books {
   pub readonly recent: List<Account> = [],  // the last few that have ended, the newest first
   pub readonly best: Account? = none,       // of all that have ended
 }
+  claim @till >= 0
 
 pub fn Books.new() -> Books { Books {} }
 

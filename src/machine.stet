@@ -415,7 +415,16 @@ pub fn Machine.start_motor(edit self, name: Str) {
 }
 
 pub fn Machine.stop_motors(edit self) {
-  for name in @parts.keys() { @parts[name].has_motor = false }
+  claim every _, part in @parts { not part.has_motor }
+  claim @has_layout_of(old self) and @has_contents_of(old self)
+
+  names = @parts.keys()
+  for at, name in names {
+    invariant @has_layout_of(old self) and @has_contents_of(old self)
+    invariant every done in names[..at] { not @parts[done].has_motor }
+
+    @parts[name].has_motor = false
+  }
 }
 
 // Carries as much of a part's backlog to the target as fits there. Returns how many beads that was.

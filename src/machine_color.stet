@@ -9,7 +9,8 @@ pub spec fn look_alike(a: Machine, b: Machine) -> Bool {
   b.has_layout_of(a)
     and same_shapes(a.ledger.departed, b.ledger.departed)
     and every name, part in a.parts {
-      same_shapes(part.backlog, b.parts[name].backlog)
+      part.has_motor == b.parts[name].has_motor
+        and same_shapes(part.backlog, b.parts[name].backlog)
         and same_shapes(part.plugs, b.parts[name].plugs)
     }
 }
@@ -49,6 +50,7 @@ spec fn Machine.looks_like(self, sketch: Sketch) -> Bool {
     and every name, part in @parts {
       sketch.parts.get(name) is some(twin)
         and part.device == twin.device
+        and part.has_motor == twin.has_motor
         and identical(part.links, twin.links)
         and same_shapes(part.backlog, twin.backlog)
         and same_shapes(part.plugs, twin.plugs)

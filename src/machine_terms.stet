@@ -28,6 +28,7 @@ pub spec fn Machine.has_moved(
   @has_layout_of(before)
     and (every other, part in before.parts {
       @parts[other].plugs == part.plugs
+        and @parts[other].has_motor == part.has_motor
         and @parts[other].backlog
           == (if other == name { part.backlog[count..] } else { part.backlog })
             + (if target == :part(other) { beads } else { [] })
@@ -144,7 +145,7 @@ pub spec fn Machine.has_salvaged(self, before: Machine, name: Str) -> Bool {
 }
 
 // Whether the same parts hold the same beads, however they're connected.
-spec fn Machine.has_contents_of(self, before: Machine) -> Bool {
+pub spec fn Machine.has_contents_of(self, before: Machine) -> Bool {
   identical(@ledger, before.ledger) and every name, part in before.parts {
     @parts.has(name) and @parts[name].backlog == part.backlog and @parts[name].plugs == part.plugs
   }

@@ -91,12 +91,7 @@ pub fn Workshop.tick(edit self) -> List<Event> {
   @machine.shake(edit @luck)
   @books.note_dumped(@machine.ledger.scrapped - scrapped)
   var events = @warnings().filter(warning => not before.has(warning))
-  if @now % shakes_per_delivery == 0 {
-    events.push(:delivery_ended(@books.close()))
-    @machine.stop_motors()
-    @delivery = Delivery(edit @supply)
-    events.push(:new_delivery(@delivery_number()))
-  }
+  if @now % shakes_per_delivery == 0 { events.append(@change_delivery()) }
 
   extra_count = if @machine.parts[hopper].has_motor { beads_per_shake } else { 0 }
   if @pour(beads_per_shake, extra_count) > 0 {
@@ -106,6 +101,16 @@ pub fn Workshop.tick(edit self) -> List<Event> {
   }
 
   events + @renew_orders()
+}
+
+fn Workshop.change_delivery(edit self) -> List<Event> {
+  claim @machine.has_layout_of(old @machine) and @machine.has_contents_of(old @machine)
+  claim every _, part in @machine.parts { not part.has_motor }
+
+  closing = @books.close()
+  @machine.stop_motors()
+  @delivery = Delivery(edit @supply)
+  [:delivery_ended(closing), :new_delivery(@delivery_number())]
 }
 
 fn Workshop.renew_orders(edit self) -> List<Event> {
