@@ -6,6 +6,7 @@ pub type Ledger {
   pub readonly poured: Int = 0,
   pub readonly sold: Int = 0,
   pub readonly scrapped: Int = 0,
+  pub readonly spilled: Int = 0,  // those of the scrapped that never got into the hopper
   pub readonly arrived: ProofOnly<List<Bead>> = proof_only([]),
   pub readonly departed: ProofOnly<List<Bead>> = proof_only([]),
 }
@@ -22,6 +23,11 @@ pub fn Ledger.note_poured(edit self, bead: Bead) {
 pub fn Ledger.note_scrapped(edit self, bead: Bead) {
   @scrapped += 1
   @departed = proof_only(@departed + [bead])
+}
+
+pub fn Ledger.note_spilled(edit self, bead: Bead) {
+  @note_scrapped(bead)
+  @spilled += 1
 }
 
 pub fn Ledger.note_sold(edit self, beads: [Bead]) {

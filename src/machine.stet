@@ -88,6 +88,9 @@ pub type Machine { pub readonly parts: Map<Text, Part>, pub readonly ledger: Led
   }
   claim every_loop_has_a_chute(@parts)
 
+  // Only a fresh bead spills.
+  claim every method except [pour] { @ledger.spilled == old @ledger.spilled }
+
 pub fn Machine.new() -> Machine {
   var parts = Map<Text, Part>()
   parts[hopper] = Part { device: :hopper }
@@ -175,10 +178,11 @@ pub fn Machine.pour(edit self, bead: Bead) {
   spec before = (old @parts)[hopper]
   claim @parts[hopper].backlog == before.backlog + (if before.is_full() { [] } else { [bead] })
   claim @ledger.departed == old @ledger.departed + (if before.is_full() { [bead] } else { [] })
+  claim @ledger.spilled == old @ledger.spilled + (if before.is_full() { 1 } else { 0 })
 
   @ledger.note_poured(bead)
   if @parts[hopper].is_full() {
-    @ledger.note_scrapped(bead)
+    @ledger.note_spilled(bead)
   } else {
     @parts[hopper].backlog.push(bead)
   }
@@ -466,6 +470,7 @@ pub fn Machine.remove(edit self, name: Str) -> Salvage fails Refusal {
   claim succeeds == ((old @parts).has(name) and (old @parts)[name].device is not :hopper)
   claim if succeeds { @has_salvaged(old self, name) and not @parts.has(name) }
   claim if succeeds { @has_taken_out(old self, name) }
+  claim if succeeds { @ledger.scrapped == old @ledger.scrapped + result.scrapped }
   claim every other: Text { other == name or @has_plugs_of(old self, other) }
   claim @ledger.arrived == old @ledger.arrived and @ledger.sold == old @ledger.sold
   claim if fails { identical(self, old self) }
@@ -480,6 +485,7 @@ pub fn Machine.remove(edit self, name: Str) -> Salvage fails Refusal {
 fn Machine.empty_out(edit self, name: Str) -> Salvage fails Refusal {
   proved require @parts.has(name) and name != hopper
   claim succeeds and @has_salvaged(old self, name) and @has_layout_of(old self)
+  claim if succeeds { @ledger.scrapped == old @ledger.scrapped + result.scrapped }
   claim @parts.has(name) and @parts[name].backlog.is_empty() and @parts[name].plugs.is_empty()
   claim every other: Text { other == name or @has_plugs_of(old self, other) }
   claim @ledger.arrived == old @ledger.arrived and @ledger.sold == old @ledger.sold

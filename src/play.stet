@@ -28,6 +28,21 @@ pub spec fn trades_fairly(before: Workshop, action: Action, after: Workshop) -> 
   }
 }
 
+// Whether the books have gained just what the action earned, cost and dumped.
+pub spec fn keeps_books(before: Workshop, action: Action, after: Workshop) -> Bool {
+  earned = if action is :fill(number, _) and before.board.orders.get(number) is some(order) {
+    order.pay()
+  } else {
+    0
+  }
+
+  motors = if action is :motor(name) { before.motor_price(name) } else { 0 }
+  has_tipped = action is :tip(name, _)
+    and after.machine.parts.get(name)?.backlog.size != before.machine.parts.get(name)?.backlog.size
+  tips = if has_tipped { 1 } else { 0 }
+  after.books.has_entered(before.books, earned, motors, after.dumped_since(before), tips)
+}
+
 // Whether no bead has come in, and none has left its part but by a tip, a removal or a fill.
 pub spec fn leaves_beads_be(before: Workshop, action: Action, after: Workshop) -> Bool {
   after.machine.ledger.arrived == before.machine.ledger.arrived and match action {
@@ -56,6 +71,8 @@ pub spec fn changes_layout_as_asked(before: Machine, action: Action, after: Mach
 pub fn act(edit workshop: Workshop, action: Action) -> Text {
   claim if succeeds { keeps_plugs(old workshop, action, workshop) }
   claim if succeeds { trades_fairly(old workshop, action, workshop) }
+  claim if succeeds { keeps_books(old workshop, action, workshop) }
+  claim if (old workshop).has_true_books() { workshop.has_true_books() }
   claim if succeeds { leaves_beads_be(old workshop, action, workshop) }
   claim if succeeds {
     changes_layout_as_asked(old workshop.machine, action, workshop.machine)

@@ -37,6 +37,7 @@ pub type Room {
 }
   // Only time and a player's action change the workshop.
   claim every method except [tick, act] { identical(@workshop, old @workshop) }
+  claim @workshop.has_true_books()
 
 fn Room.visit_tables(edit self, edit visitor: Visitor) {
   @hall.players.visit(edit visitor)

@@ -41,6 +41,7 @@ pub type Event =
 pub fn Workshop.new(seed: u64) -> Workshop {
   claim every _, order in result.board.orders { 300 <= order.due - result.now <= 449 }
   claim result.now == 0 and every bead in result.machine.ledger.arrived { bead.delivery == 1 }
+  claim result.has_true_books() and result.books.till == 0
 
   var supply = random.stream(seed, 0)
   delivery = Delivery(edit supply)
@@ -58,6 +59,19 @@ pub fn Workshop.shakes_to_next_delivery(self) -> Int {
   shakes_per_delivery - @now % shakes_per_delivery
 }
 
+// Whether the books are open at the delivery that's pouring, and each scrapped bead either spilled,
+// or is counted as dumped in one delivery.
+pub spec fn Workshop.has_true_books(self) -> Bool {
+  @books.current.delivery == @now / 600 + 1
+    and @machine.ledger.scrapped == @machine.ledger.spilled + @books.dumped_in_all()
+}
+
+// How many beads have reached the scrap since, other than by spilling.
+pub spec fn Workshop.dumped_since(self, before: Workshop) -> Int {
+  (@machine.ledger.scrapped - before.machine.ledger.scrapped)
+    - (@machine.ledger.spilled - before.machine.ledger.spilled)
+}
+
 // Whether one shake has passed, in which 6 or 12 beads of the current delivery were poured, no part
 // was changed, no plug came loose and nothing was sold, or paid unless a delivery ended. Just the
 // orders that were due have closed, and none reopened.
@@ -66,7 +80,11 @@ pub spec fn Workshop.has_only_run_since(self, before: Workshop) -> Bool {
   @now == before.now + 1
     and @machine.has_taken_in(before.machine, if is_doubled { 12 } else { 6 })
     and @machine.has_only_taken_from(before.machine, @now / 600 + 1)
-    and (@now % 600 == 0 or @books.till == before.books.till)
+    and (if @now % 600 == 0 {
+      @books.has_closed(before.books, @dumped_since(before))
+    } else {
+      @books.has_entered(before.books, 0, 0, @dumped_since(before), 0)
+    })
     and @board.reopens_nothing_since(before.board)
     and @board.keeps_orders_of(before.board, @now)
     and @board.has_nothing_due(@now)
@@ -77,6 +95,7 @@ pub spec fn Workshop.has_only_run_since(self, before: Workshop) -> Bool {
 // Lets one shake pass. Fresh beads are poured last, so returned leftovers can crowd them out.
 pub fn Workshop.tick(edit self) -> List<Event> {
   claim @has_only_run_since(old self)
+  claim if (old self).has_true_books() { @has_true_books() }
 
   // Beads move by one shake, which comes before the pouring, and in no other way.
   claim Machine.shake.calls.size == 1
@@ -90,8 +109,12 @@ pub fn Workshop.tick(edit self) -> List<Event> {
   scrapped = @machine.ledger.scrapped
   @machine.shake(edit @luck)
   @books.note_dumped(@machine.ledger.scrapped - scrapped)
+  spec dumped = @dumped_since(old self)
+  prove @books.has_entered(old @books, 0, 0, dumped, 0)
   var events = @warnings().filter(warning => not before.has(warning))
   if @now % shakes_per_delivery == 0 { events.append(@change_delivery()) }
+  prove @dumped_since(old self) == dumped
+  prove if @now % 600 == 0 { @books.has_closed(old @books, dumped) }
 
   extra_count = if @machine.parts[hopper].has_motor { beads_per_shake } else { 0 }
   if @pour(beads_per_shake, extra_count) > 0 {
@@ -100,12 +123,14 @@ pub fn Workshop.tick(edit self) -> List<Event> {
     @last_spill = @now
   }
 
+  prove @dumped_since(old self) == dumped
   events + @renew_orders()
 }
 
 fn Workshop.change_delivery(edit self) -> List<Event> {
   claim @machine.has_layout_of(old @machine) and @machine.has_contents_of(old @machine)
   claim every _, part in @machine.parts { not part.has_motor }
+  claim @books.has_closed(old @books, 0)
 
   closing = @books.close()
   @machine.stop_motors()
@@ -131,8 +156,9 @@ fn Workshop.pour(edit self, bead_count: Size, extra_count: Size = 0) -> Int {
   claim @machine.has_taken_in(old @machine, bead_count + extra_count)
   claim @machine.has_only_taken_from(old @machine, @now / 600 + 1)
   claim @machine.has_only_filled_hopper_of(old @machine)
+  claim @dumped_since(old self) == 0
 
-  scrapped = @machine.ledger.scrapped
+  spilled = @machine.ledger.spilled
   number = @delivery_number()
   for done in 0..bead_count + extra_count {
     invariant @machine.has_taken_in(old @machine, done)
@@ -142,7 +168,7 @@ fn Workshop.pour(edit self, bead_count: Size, extra_count: Size = 0) -> Int {
     @machine.pour(@delivery.next_bead(number, edit rng))
   }
 
-  @machine.ledger.scrapped - scrapped
+  @machine.ledger.spilled - spilled
 }
 
 fn Workshop.warnings(self) -> List<Event> {
@@ -165,9 +191,17 @@ pub fn Workshop.tip(edit self, name: Str, target: Target) -> Int fails Refusal {
 
 // Takes a part out, and enters any beads that it dumps in the books.
 pub fn Workshop.remove(edit self, name: Str) -> Salvage fails Refusal {
+  claim if succeeds {
+    @books.has_entered(old @books, 0, 0, @dumped_since(old self), 0)
+  }
+
   salvage = @machine.remove(name)
   @books.note_dumped(salvage.scrapped)
   salvage
+}
+
+pub spec fn Workshop.motor_price(self, name: Str) -> Int {
+  if @machine.parts.get(name)?.device is some(:hopper) { 500 } else { 100 }
 }
 
 // Hires a motor until the delivery ends. Returns what it cost.
