@@ -31,6 +31,9 @@ pub fn Part.is_full(self) -> Bool { @load() >= @device.capacity() }
 
 // Returns how many beads the part can handle in one shake.
 pub fn Part.pace(self) -> Int {
+  spec usual = @device.pace(@plugs.size)
+  claim result == if @has_motor { usual + usual } else { usual }
+
   @device.pace(@plugs.size) * (if @has_motor { 2 } else { 1 })
 }
 
@@ -220,7 +223,7 @@ pub fn Machine.shake(edit self, edit rng: Rng) {
     @parts[name].backlog.size >= part.backlog.size - part.front_size()
   }
 
-  claim @has_layout_of(old self)
+  claim @has_layout_of(old self) and @has_motors_of(old self)
   claim @ledger.arrived == old @ledger.arrived and @ledger.sold == old @ledger.sold
 
   // This is what shaking_ignores_color rests on.
@@ -470,6 +473,10 @@ pub fn Machine.remove(edit self, name: Str) -> Salvage fails Refusal {
   claim succeeds == ((old @parts).has(name) and (old @parts)[name].device is not :hopper)
   claim if succeeds { @has_salvaged(old self, name) and not @parts.has(name) }
   claim if succeeds { @has_taken_out(old self, name) }
+  claim every other: Text {
+    other == name or @has_motor_on(other) == (old self).has_motor_on(other)
+  }
+
   claim if succeeds { @ledger.scrapped == old @ledger.scrapped + result.scrapped }
   claim every other: Text { other == name or @has_plugs_of(old self, other) }
   claim @ledger.arrived == old @ledger.arrived and @ledger.sold == old @ledger.sold
@@ -486,6 +493,7 @@ fn Machine.empty_out(edit self, name: Str) -> Salvage fails Refusal {
   proved require @parts.has(name) and name != hopper
   claim succeeds and @has_salvaged(old self, name) and @has_layout_of(old self)
   claim if succeeds { @ledger.scrapped == old @ledger.scrapped + result.scrapped }
+  claim @has_motors_of(old self)
   claim @parts.has(name) and @parts[name].backlog.is_empty() and @parts[name].plugs.is_empty()
   claim every other: Text { other == name or @has_plugs_of(old self, other) }
   claim @ledger.arrived == old @ledger.arrived and @ledger.sold == old @ledger.sold
@@ -499,6 +507,7 @@ fn Machine.empty_out(edit self, name: Str) -> Salvage fails Refusal {
 
 fn Machine.disconnect_all(edit self, receiver: Str) {
   claim @has_contents_of(old self) and @nothing_leads_to(receiver)
+  claim @has_motors_of(old self)
   claim @has_only_unhooked(old self, receiver)
 
   names = @parts.keys()
@@ -520,6 +529,9 @@ fn Machine.take_out(edit self, name: Str) {
   claim every other: Text { other == name or @has_plugs_of(old self, other) }
   claim @has_other_beads_of(old self, name, name) and not @parts.has(name)
   claim @has_taken_out(old self, name)
+  claim every other: Text {
+    other == name or @has_motor_on(other) == (old self).has_motor_on(other)
+  }
 
   @parts.retain((other, _) => other != name)
   prove every other: Text {

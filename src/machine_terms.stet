@@ -14,6 +14,14 @@ pub spec fn Machine.has_layout_of(self, before: Machine) -> Bool {
   }
 }
 
+pub spec fn Machine.has_motor_on(self, name: Str) -> Bool {
+  @parts.has(name) and @parts[name].has_motor
+}
+
+pub spec fn Machine.has_motors_of(self, before: Machine) -> Bool {
+  every name: Text { @has_motor_on(name) == before.has_motor_on(name) }
+}
+
 // Whether all that's happened is that a part's oldest `count` beads have gone to the target, where
 // they joined the end of the line.
 pub spec fn Machine.has_moved(

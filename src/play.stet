@@ -17,7 +17,7 @@ pub spec fn keeps_plugs(before: Workshop, action: Action, after: Workshop) -> Bo
   }
 }
 
-// Whether beads were sold and coins paid only by a fill, for beads that met the order.
+// Whether beads were sold and coins earned only by a fill, for beads that met the order.
 pub spec fn trades_fairly(before: Workshop, action: Action, after: Workshop) -> Bool {
   if action is :fill(number, name) {
     before.can_fill(number, name) and after.has_filled(before, number, name)
@@ -67,12 +67,21 @@ pub spec fn changes_layout_as_asked(before: Machine, action: Action, after: Mach
   }
 }
 
+// Whether a motor has come just where it was hired, and gone only with its part.
+pub spec fn keeps_motors(before: Machine, action: Action, after: Machine) -> Bool {
+  every name: Text {
+    after.has_motor_on(name)
+      == (action == :motor(name) or (before.has_motor_on(name) and action != :remove(name)))
+  }
+}
+
 // Returns what was done, in words that follow "You" or the player's name.
 pub fn act(edit workshop: Workshop, action: Action) -> Text {
   claim if succeeds { keeps_plugs(old workshop, action, workshop) }
   claim if succeeds { trades_fairly(old workshop, action, workshop) }
   claim if succeeds { keeps_books(old workshop, action, workshop) }
   claim if (old workshop).has_true_books() { workshop.has_true_books() }
+  claim if succeeds { keeps_motors(old workshop.machine, action, workshop.machine) }
   claim if succeeds { leaves_beads_be(old workshop, action, workshop) }
   claim if succeeds {
     changes_layout_as_asked(old workshop.machine, action, workshop.machine)
@@ -91,6 +100,7 @@ pub fn act(edit workshop: Workshop, action: Action) -> Text {
   }
 
   claim if action is :fill(number, name) and (old workshop).can_fill(number, name) { succeeds }
+  claim if action is :motor(name) { succeeds == (old workshop).can_hire_motor(name) }
   claim if fails { identical(workshop, old workshop) }
 
   match action {

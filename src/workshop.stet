@@ -24,8 +24,11 @@ pub type Workshop {
   supply: Rng,
   luck: Rng,
 }
-  // Only filling an order pays, and no order ever reopens.
+  // Only filling an order pays, only motors and bills cost, and no order ever reopens.
   claim every method except [fill] { @books.till <= old @books.till }
+  claim every method except [fill, hire_motor, tick, change_delivery] {
+    @books.till == old @books.till
+  }
   claim every method except [tick] { @now == old @now }
   claim every method { @board.reopens_nothing_since(old @board) }
 
@@ -42,6 +45,7 @@ pub fn Workshop.new(seed: u64) -> Workshop {
   claim every _, order in result.board.orders { 300 <= order.due - result.now <= 449 }
   claim result.now == 0 and every bead in result.machine.ledger.arrived { bead.delivery == 1 }
   claim result.has_true_books() and result.books.till == 0
+  claim every name: Text { not result.machine.has_motor_on(name) }
 
   var supply = random.stream(seed, 0)
   delivery = Delivery(edit supply)
@@ -73,8 +77,8 @@ pub spec fn Workshop.dumped_since(self, before: Workshop) -> Int {
 }
 
 // Whether one shake has passed, in which 6 or 12 beads of the current delivery were poured, no part
-// was changed, no plug came loose and nothing was sold, or paid unless a delivery ended. Just the
-// orders that were due have closed, and none reopened.
+// was changed, no plug came loose and nothing was sold. The books gained just what was dumped, and
+// were closed if a delivery ended. Just the orders that were due have closed, and none reopened.
 pub spec fn Workshop.has_only_run_since(self, before: Workshop) -> Bool {
   is_doubled = before.machine.parts[hopper].has_motor and @now % 600 != 0
   @now == before.now + 1
@@ -96,6 +100,11 @@ pub spec fn Workshop.has_only_run_since(self, before: Workshop) -> Bool {
 pub fn Workshop.tick(edit self) -> List<Event> {
   claim @has_only_run_since(old self)
   claim if (old self).has_true_books() { @has_true_books() }
+
+  // A motor runs until its delivery ends, and no longer.
+  claim every name: Text {
+    @machine.has_motor_on(name) == ((old @machine).has_motor_on(name) and @now % 600 != 0)
+  }
 
   // Beads move by one shake, which comes before the pouring, and in no other way.
   claim Machine.shake.calls.size == 1
@@ -156,7 +165,7 @@ fn Workshop.pour(edit self, bead_count: Size, extra_count: Size = 0) -> Int {
   claim @machine.has_taken_in(old @machine, bead_count + extra_count)
   claim @machine.has_only_taken_from(old @machine, @now / 600 + 1)
   claim @machine.has_only_filled_hopper_of(old @machine)
-  claim @dumped_since(old self) == 0
+  claim @dumped_since(old self) == 0 and @machine.has_motors_of(old @machine)
 
   spilled = @machine.ledger.spilled
   number = @delivery_number()
@@ -202,6 +211,13 @@ pub fn Workshop.remove(edit self, name: Str) -> Salvage fails Refusal {
 
 pub spec fn Workshop.motor_price(self, name: Str) -> Int {
   if @machine.parts.get(name)?.device is some(:hopper) { 500 } else { 100 }
+}
+
+pub spec fn Workshop.can_hire_motor(self, name: Str) -> Bool {
+  @machine.parts.get(name) is some(part)
+    and part.device is not :bin
+    and not part.has_motor
+    and @books.till >= @motor_price(name)
 }
 
 // Hires a motor until the delivery ends. Returns what it cost.
