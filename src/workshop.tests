@@ -88,7 +88,8 @@ test "an order that runs out of time is replaced" {
 
 // A workshop, and a twin in which each bead is dyed to show its delivery: red for the first, amber
 // for the second and so on. Nothing sorts by color, so their beads move alike. That tells a test
-// which beads are old, without trusting what the program remembers of them.
+// which beads are old, without trusting what the program remembers of them. The five dyes come
+// around again, so a dyed bead's `delivery` says how many times they had.
 type Twins { real: Workshop, dyed: Workshop, dye: Int = 0 }
 
 fn Twins.new(seed: u64) -> Twins {
@@ -101,7 +102,7 @@ fn Twins.new(seed: u64) -> Twins {
 fn Twins.dye_fresh_beads(edit self) {
   seen = @dyed.machine.parts["hopper"].backlog.size
   for fresh in @real.machine.parts["hopper"].backlog[seen..] {
-    @dyed.machine.pour(Bead { ..fresh, color: Color.all[@dye] })
+    @dyed.machine.pour(Bead { ..fresh, color: Color.all[@dye % 5], delivery: @dye / 5 })
   }
 }
 
@@ -124,7 +125,9 @@ fn Twins.take_step(edit self, step: Step) {
 fn Twins.expect_old_beads_are_marked(self, name: Str) {
   dyed = @dyed.machine.parts[name].backlog
   var beads = List<(Bead, Bool)>()
-  for at, one in @real.machine.parts[name].backlog { beads.push((one, Int(dyed[at].color) < @dye)) }
+  for at, one in @real.machine.parts[name].backlog {
+    beads.push((one, dyed[at].delivery * 5 + Int(dyed[at].color) < @dye))
+  }
 
   sample = play.answer(@real, :sample(name))
   sampled = beads.last_items(12).map(((_, is_old)) => is_old)
@@ -163,6 +166,16 @@ test "whatever players do, just the beads of earlier deliveries are shown as old
       for name in twins.real.machine.parts.keys() { twins.expect_old_beads_are_marked(name) }
     }
   }
+}
+
+test "beads are still shown as old in the sixth delivery" {
+  var twins = Twins(0)
+  for step in opening + List.filled(116, Step.wait(26)) + [:tip(:hopper, none), :wait(5)] {
+    twins.take_step(step)
+  }
+
+  expect twins.real.delivery_number() == 6
+  for name in twins.real.machine.parts.keys() { twins.expect_old_beads_are_marked(name) }
 }
 
 // A workshop, and a clerk who keeps plain books for it, from NOTES.md. He forgets no delivery, and
