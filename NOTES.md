@@ -1,7 +1,7 @@
 # Notes
 
 ## Open questions about the spec
-None.
+- What should `fill` do with a bin that's named twice? The ticket for several bins doesn't say. Adding it up twice would let 32 red beads fill an order for 50, against rule 3, and the ticket lists no refusal for it. So it counts once, where it was first typed: `fill 1 b a b` is `fill 1 b a`, and `fill 1 a a` is `fill 1 a`, in its reply too.
 
 ## What must always hold
 1. No bead is duplicated or lost, even in a loop of chutes. Each one that was poured is in the machine, with a necklace maker or in the scrap.
@@ -16,6 +16,8 @@ None.
 10. The till is never below zero, and always equals what orders have paid, less what it has paid for motors and bills. Nothing is charged twice.
 11. Every scrapped bead either spilled, or is counted as dumped in exactly one delivery.
 12. A motor never lets a bead through an opening that it doesn't fit, and never outlasts its delivery or its part.
+13. A refused `fill` takes nothing from any bin, and a bin that a `fill` doesn't name is left as it was.
+14. A `fill` that names one bin is judged by that bin alone, and its refusals say `That bin`, not `Those bins`.
 
 ## Other rules
 - A delivery lasts 600 shakes, and has five shapes, each with its own color about 94% of the time. They're drawn afresh, so a color may keep its kind of shape, usually at another size. Beads from the last one stay where they are. Those poured in the shake that announces a delivery belong to it.
@@ -28,8 +30,9 @@ None.
 - A bead that's 0.1 or 0.2 mm too big plugs an open hole one time in three. `knock` and `set` put the plugs at the end of the backlog, and `tip` leaves them.
 - `tip` moves the oldest beads first, as many as fit, and may carry them uphill.
 - `remove` sends a part's beads to the hopper, and to the scrap once that's full. Outlets that led to it then lead nowhere.
-- Three orders of different colors are open. Each lasts 300 to 449 shakes, and is replaced by the next shake once it's filled or has expired. It pays count × (purity − 40) / 10 coins into a common till, however many extra beads were in the bin. The till starts empty, and pays only for motors and bills.
-- The maker takes the whole bin, and doesn't pick beads out by color.
+- Three orders of different colors are open. Each lasts 300 to 449 shakes, and is replaced by the next shake once it's filled or has expired. It pays count × (purity − 40) / 10 coins into a common till, however many extra beads were in the bins. The till starts empty, and pays only for motors and bills.
+- `fill` takes one bin or more, and judges their beads as one lot. No bin has to meet the count or the purity by itself, an empty one may be named, and together they may hold more than 200 beads. The maker takes everything in them, and doesn't pick beads out by color. That isn't a tip, and adds nothing to the bill.
+- `fill` is refused for an order that isn't open, the first name from the left that's unknown or isn't a bin, too few beads of the color, or too low a purity, in that order. Its reply and its one line of news list the bins in the order typed, as `a and b` or `c, a and b`.
 - Purity is shown rounded down.
 - A bead is dumped when it reaches the scrap by an outlet, a tip or a removal. Fresh beads that spill aren't dumped, even those that a motor brought.
 - A delivery's bill is its dumped beads divided by 4, rounded down, plus 5 coins for each `tip` that moved a bead, to anywhere. A removal isn't a tip. Its profit is what it earned from orders, less its motors and its whole bill, and may be negative. Everything counts in the delivery in which it happens, however old the beads or the order.
