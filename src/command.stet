@@ -17,7 +17,7 @@ pub type Action =
   | tip(name: Text, target: Target)
   | remove(name: Text)
   | motor(name: Text)
-  | fill(number: Int, name: Text)
+  | fill(number: Int, bins: Set<Text>)  // A set, so that no bin's beads can count twice.
 
 pub type Question =
   | help
@@ -50,7 +50,7 @@ pub fn parse(line: Str) -> Command fails Misread {
     ["tip", name, target] => :act(:tip(name, parse_target(target)))
     ["remove", name] => :act(:remove(name))
     ["motor", name] => :act(:motor(name))
-    ["fill", number, name] if number.to_int() is some(parsed) => :act(:fill(parsed, name))
+    ["fill", number, name] if number.to_int() is some(parsed) => :act(:fill(parsed, Set.of([name])))
     ["help"] => :ask(:help)
     ["look" | "l"] => :ask(:look)
     ["inspect" | "look" | "l", name] => :ask(:inspect(name))

@@ -18,7 +18,7 @@ test parse {
   "tip a SCRAP"             => :act(:tip("a", :scrap))
   "remove a"                => :act(:remove("a"))
   "motor a"                 => :act(:motor("a"))
-  "fill 12 a"               => :act(:fill(12, "a"))
+  "fill 12 a"               => :act(:fill(12, Set.of(["a"])))
   "help"                    => :ask(:help)
   "look"                    => :ask(:look)
   "l"                       => :ask(:look)

@@ -550,10 +550,28 @@ fn Machine.disconnect(edit self, name: Str, receiver: Str) {
   @parts[name].links.retain((_, target) => target != :part(receiver))
 }
 
-// Hands all of a part's backlog to the maker who placed the order.
-pub fn Machine.sell(edit self, name: Str, order: Order) {
-  proved require @parts.has(name) and order.is_met_by(@parts[name].backlog)
+// Returns a copy of all the beads in these bins, or refuses the first name that isn't a bin's.
+pub fn Machine.gather(self, bins: Set<Text>) -> List<Bead> fails Refusal {
+  claim succeeds == @has_bins(bins)
+  claim if succeeds { result == @beads_in(bins.keys()) }
 
-  beads = @parts[name].backlog.take()
-  @ledger.note_sold(beads)
+  var beads = List<Bead>()
+  for name in bins.keys() {
+    bin = @part(name)
+    if bin.device is not :bin { fail Refusal.not_a_bin(name) }
+    beads.extend(bin.backlog)
+  }
+
+  beads
+}
+
+// Hands everything in these bins to the maker who placed the order.
+pub fn Machine.sell(edit self, bins: Set<Text>, order: Order) {
+  proved require @has_bins(bins) and order.is_met_by(@beads_in(bins.keys()))
+  claim @has_sold(old self, bins.keys())
+
+  for name in bins.keys() {
+    beads = @parts[name].backlog.take()
+    @ledger.note_sold(beads)
+  }
 }

@@ -152,6 +152,28 @@ pub spec fn Machine.has_salvaged(self, before: Machine, name: Str) -> Bool {
     and @has_other_beads_of(before, name, hopper)
 }
 
+pub spec fn Machine.has_bins(self, names: Set<Text>) -> Bool {
+  every name in names { @parts.has(name) and @parts[name].device is :bin }
+}
+
+// The backlogs of these parts, one after another.
+pub spec fn Machine.beads_in(self, names: [Text]) -> [Bead] {
+  names.flat_map(name => @parts.get(name)?.backlog else [])
+}
+
+// Whether all that's happened is that these parts have been emptied, and their very beads sold.
+pub spec fn Machine.has_sold(self, before: Machine, names: [Text]) -> Bool {
+  @has_layout_of(before)
+    and (every name, part in before.parts {
+      @parts[name].plugs == part.plugs
+        and @parts[name].has_motor == part.has_motor
+        and @parts[name].backlog == if names.has(name) { [] } else { part.backlog }
+    })
+    and @ledger.departed == before.ledger.departed + before.beads_in(names)
+    and @ledger.sold == before.ledger.sold + before.beads_in(names).size
+    and @ledger.arrived == before.ledger.arrived
+}
+
 // Whether the same parts hold the same beads, however they're connected.
 pub spec fn Machine.has_contents_of(self, before: Machine) -> Bool {
   identical(@ledger, before.ledger) and every name, part in before.parts {

@@ -4,10 +4,9 @@ import ./command { Action, Question }
 import ./device { kind_name }
 import ./help
 import ./machine { Machine, Refusal, max_parts }
-import ./order { Shortfall }
 import ./study
 import ./view { device_text, target_text }
-import ./workshop { Workshop }
+import ./workshop { UnmetOrder, Workshop }
 
 // Whether all plugs are where they were, but for those of a part that was knocked, set or removed.
 pub spec fn keeps_plugs(before: Workshop, action: Action, after: Workshop) -> Bool {
@@ -19,8 +18,8 @@ pub spec fn keeps_plugs(before: Workshop, action: Action, after: Workshop) -> Bo
 
 // Whether beads were sold and coins earned only by a fill, for beads that met the order.
 pub spec fn trades_fairly(before: Workshop, action: Action, after: Workshop) -> Bool {
-  if action is :fill(number, name) {
-    before.can_fill(number, name) and after.has_filled(before, number, name)
+  if action is :fill(number, bins) {
+    before.can_fill(number, bins) and after.has_filled(before, number, bins)
   } else {
     after.machine.ledger.sold == before.machine.ledger.sold
       and (action is :motor(_) or after.books.till == before.books.till)
@@ -50,7 +49,7 @@ pub spec fn leaves_beads_be(before: Workshop, action: Action, after: Workshop) -
       after.machine.has_tipped(before.machine, name, count, target)
     }
     :remove(name) => after.machine.has_salvaged(before.machine, name)
-    :fill(number, name) => after.has_filled(before, number, name)
+    :fill(number, bins) => after.has_filled(before, number, bins)
     else => after.machine.has_beads_of(before.machine)
   }
 }
@@ -99,7 +98,7 @@ pub fn act(edit workshop: Workshop, action: Action) -> Text {
       and if succeeds { workshop.machine.parts[name].device == device }
   }
 
-  claim if action is :fill(number, name) and (old workshop).can_fill(number, name) { succeeds }
+  claim if action is :fill(number, bins) and (old workshop).can_fill(number, bins) { succeeds }
   claim if action is :motor(name) { succeeds == (old workshop).can_hire_motor(name) }
   claim if fails { identical(workshop, old workshop) }
 
@@ -132,9 +131,9 @@ pub fn act(edit workshop: Workshop, action: Action) -> Text {
       price = workshop.hire_motor(name)
       "hired a motor for {name}, for {price} coins. The till has {workshop.books.till}."
     }
-    :fill(number, name) => {
-      order = workshop.fill(number, name)
-      "filled order {number} from {name}. {order.maker} paid {order.pay()} coins, and the till has {workshop.books.till}."
+    :fill(number, bins) => {
+      order = workshop.fill(number, bins)
+      "filled order {number} from {listed(bins.keys())}. {order.maker} paid {order.pay()} coins, and the till has {workshop.books.till}."
     }
   }
 }
@@ -165,6 +164,13 @@ pub fn answer(workshop: Workshop, question: Question) -> Text fails Refusal {
 
 fn beads(count: Int) -> Text { count.with_noun("bead", "beads") }
 
+// Lists names as "a", "a and b" or "a, b and c".
+fn listed(names: [Text]) -> Text {
+  if names.size <= 2 { return names.join(" and ") }
+  last = names.size - 1
+  "{names[..last].join(", ")} and {names[last]}"
+}
+
 pub fn refusal_text(refusal: Refusal) -> Text {
   match refusal {
     :no_such_part(name) => "There's no part named {name}."
@@ -186,9 +192,15 @@ pub fn refusal_text(refusal: Refusal) -> Text {
   }
 }
 
-pub fn shortfall_text(shortfall: Shortfall) -> Text {
-  match shortfall {
-    :too_few(color, found, needed) => "That bin has {found} {color}, and the order needs {needed}."
-    :impure(color, found, needed) => "That bin is {found}% {color}, and the order needs {needed}%."
+pub fn shortfall_text(unmet: UnmetOrder) -> Text {
+  (bins_have, bins_are) = if unmet.bin_count == 1 {
+    ("That bin has", "That bin is")
+  } else {
+    ("Those bins have", "Those bins are")
+  }
+
+  match unmet.shortfall {
+    :too_few(color, found, needed) => "{bins_have} {found} {color}, and the order needs {needed}."
+    :impure(color, found, needed) => "{bins_are} {found}% {color}, and the order needs {needed}%."
   }
 }

@@ -212,8 +212,51 @@ test "beads of the first delivery fill an order in the second, for the usual pay
   expect workshop.delivery_number() == 2
   expect answer(workshop, :chart("reds", :width)).contains("earlier delivery: 100 of 100.")
   red = workshop.board.orders.entry_list().filter(entry => entry.value.color is :red)[0]
-  _ = act(edit workshop, :fill(red.key, "reds"))
+  _ = act(edit workshop, :fill(red.key, Set.of(["reds"])))
   expect workshop.books.till == red.value.count * (red.value.purity - 40) / 10
+}
+
+// Each bin holds that many red beads and that many blue. Order 1 is for 50 red at 85%.
+fn workshop_with_bins(bins: [(Str, Int, Int)]) -> Workshop {
+  var workshop = Workshop(1)
+  _ = workshop.machine.tip("hopper", :scrap)
+  for (name, red_count, blue_count) in bins {
+    for color in List.filled(red_count, Color.red) + List.filled(blue_count, Color.blue) {
+      workshop.machine.pour(Bead { length: 30, width: 30, thickness: 30, color, delivery: 1 })
+    }
+
+    workshop.machine.build(Name(name), :bin)
+    _ = workshop.machine.tip("hopper", :part(name))
+  }
+
+  workshop
+}
+
+test "bins meet an order together, though none does alone" {
+  var workshop = workshop_with_bins([("few", 10, 0), ("mixed", 41, 9), ("spare", 0, 1)])
+  expect act(edit workshop, :fill(1, Set.of(["few", "mixed", "spare"]))) fails UnmetOrder {
+    shortfall: :impure(:red, 83, 85),
+    bin_count: 3,
+  }
+
+  expect act(edit workshop, :fill(1, Set.of(["mixed", "few"])))  // That's exactly 85%.
+    == "filled order 1 from mixed and few. Bozena paid 225 coins, and the till has 225."
+  expect workshop.machine.parts.map((_, part) => part.load()) == [0, 0, 0, 1]
+}
+
+test "the maker takes more than one bin could hold, for the usual pay and no bill" {
+  var workshop = workshop_with_bins([("a", 200, 0), ("b", 200, 0), ("c", 0, 0), ("d", 150, 50)])
+  expect act(edit workshop, :fill(1, Set.of(["d", "c", "a", "b"])))
+    == "filled order 1 from d, c, a and b. Bozena paid 225 coins, and the till has 225."
+  expect workshop.machine.ledger.sold == 600
+  expect answer(workshop, :books).ends_with("dumped 0, tips 0, bill 0, profit 225.")
+}
+
+test shortfall_text {
+  UnmetOrder { shortfall: :too_few(:red, 0, 50), bin_count: 1 } => "That bin has 0 red, and the order needs 50."
+  UnmetOrder { shortfall: :too_few(:red, 0, 50), bin_count: 2 } => "Those bins have 0 red, and the order needs 50."
+  UnmetOrder { shortfall: :impure(:red, 7, 60), bin_count: 1 }  => "That bin is 7% red, and the order needs 60%."
+  UnmetOrder { shortfall: :impure(:red, 7, 60), bin_count: 2 }  => "Those bins are 7% red, and the order needs 60%."
 }
 
 // One stage of a line: its device, and the outlet that the wanted beads take.
@@ -267,7 +310,7 @@ fn fills_in_time(edit workshop: Workshop, number: Int) -> Bool {
       if workshop.machine.parts[stage].device.has_holes() { _ = act(edit workshop, :knock(stage)) }
     }
 
-    _ = act(edit workshop, :fill(number, "jar")) catch _ { continue }
+    _ = act(edit workshop, :fill(number, Set.of(["jar"]))) catch _ { continue }
     return true
   }
 

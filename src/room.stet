@@ -120,7 +120,7 @@ fn Room.act(edit self, edit tx: Tx, player: Str, action: Action) -> Text {
   claim play.act.calls.size == 1
   claim before play.act(workshop, done) { identical(workshop, old @workshop) and done == action }
   claim every play.act(workshop, _) returned _ { succeeds and identical(@workshop, workshop) }
-  claim if action is :fill(number, name) and (old @workshop).can_fill(number, name) { succeeds }
+  claim if action is :fill(number, bins) and (old @workshop).can_fill(number, bins) { succeeds }
 
   claim if succeeds { play.keeps_plugs(old @workshop, action, @workshop) }
   claim if succeeds { play.trades_fairly(old @workshop, action, @workshop) }

@@ -17,7 +17,7 @@ pub type Step =
   | knock(Spot)
   | tip(Spot, Spot?)
   | remove(Spot)
-  | fill(number: u8, Spot)
+  | fill(number: u8, Spot, more: List<Spot>)
   | wait(shakes: u8)
 
 fn target_at(spot: Spot?) -> Target {
@@ -37,7 +37,7 @@ pub fn Step.action(self, machine: Machine) -> Action? {
     :knock(spot) => :knock(spot.name)
     :tip(spot, target) => :tip(spot.name, target_at(target))
     :remove(spot) => :remove(spot.name)
-    :fill(number, spot) => :fill(number, spot.name)
+    :fill(number, first, more) => :fill(number, Set.of(([first] + more).map(spot => "{spot}")))
     :wait(_) => none
   }
 }
@@ -67,7 +67,7 @@ pub fn sell_planted_beads(edit workshop: Workshop) {
   for action in [
     Action.build("jar", :bin),
     :tip("hopper", :part("jar")),
-    :fill(number, "jar"),
+    :fill(number, Set.of(["jar"])),
     :remove("jar"),
   ] {
     _ = play.act(edit workshop, action)

@@ -6,10 +6,9 @@ import server/listener { Connection }
 import ./command { Misread }
 import ./machine { Refusal }
 import ./name { Name }
-import ./order { Shortfall }
 import ./play
 import ./room { Room, Shared, news_added }
-import ./workshop { NoSuchOrder }
+import ./workshop { NoSuchOrder, UnmetOrder }
 
 const max_line_size = 400
 
@@ -54,7 +53,7 @@ fn serve_line(edit connection: Connection, player: Str) -> Bool {
     match e {
       Misread(misread) => Reply.text(misread.advice)
       Refusal(refusal) => Reply.text(play.refusal_text(refusal))
-      Shortfall(shortfall) => Reply.text(play.shortfall_text(shortfall))
+      UnmetOrder(unmet) => Reply.text(play.shortfall_text(unmet))
       NoSuchOrder(missing) => Reply.text("Order {missing.number} isn't open.")
     }
   }

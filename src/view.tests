@@ -79,7 +79,7 @@ test "the overview shows a bin's purity, and accounts for its beads once they're
   workshop.machine.build("jar", :bin)
   _ = workshop.machine.tip("hopper", :part("jar"))
   expect overview(workshop).contains("60/200  91% red\n")
-  _ = workshop.fill(1, "jar")
+  _ = workshop.fill(1, Set.of(["jar"]))
   expect overview(workshop).ends_with("160 poured = 0 in the works + 60 sold + 100 scrapped")
 }
 

@@ -231,23 +231,17 @@ pub fn Workshop.hire_motor(edit self, name: Str) -> Int fails Refusal {
   price
 }
 
-// Whether the order is open, and the beads in the bin meet it.
-pub spec fn Workshop.can_fill(self, number: Int, name: Str) -> Bool {
+// Whether the order is open, and the beads in the bins meet it together.
+pub spec fn Workshop.can_fill(self, number: Int, bins: Set<Text>) -> Bool {
   @board.orders.get(number) is some(order)
-    and @machine.parts.get(name) is some(bin)
-    and bin.device is :bin
-    and order.is_met_by(bin.backlog)
+    and @machine.has_bins(bins)
+    and order.is_met_by(@machine.beads_in(bins.keys()))
 }
 
-// Whether the bin's very beads have been sold, and the order, and no other, is paid and closed.
-pub spec fn Workshop.has_filled(self, before: Workshop, number: Int, name: Str) -> Bool {
+// Whether the bins' very beads have been sold, and the order, and no other, is paid and closed.
+pub spec fn Workshop.has_filled(self, before: Workshop, number: Int, bins: Set<Text>) -> Bool {
   before.board.orders.get(number) is some(order)
-    and before.machine.parts.get(name) is some(bin)
-    and @machine.ledger.departed == before.machine.ledger.departed + bin.backlog
-    and @machine.ledger.sold == before.machine.ledger.sold + bin.backlog.size
-    and @machine.parts.get(name) is some(emptied)
-    and emptied.backlog.is_empty()
-    and @machine.has_other_beads_of(before.machine, name, name)
+    and @machine.has_sold(before.machine, bins.keys())
     and @books.till == before.books.till + order.count * (order.purity - 40) / 10
     and @board.next_number == before.board.next_number
     and every other: Int {
@@ -258,20 +252,23 @@ pub spec fn Workshop.has_filled(self, before: Workshop, number: Int, name: Str) 
 
 pub data NoSuchOrder { number: Int }
 
-// Fills an order with everything in a bin, since nobody can pick the right color out of it.
-pub fn Workshop.fill(edit self, number: Int, name: Str) -> Order
-    fails NoSuchOrder | Refusal | Shortfall {
-  // It works exactly when the order is open, and the beads in the bin meet it.
-  claim succeeds == (old self).can_fill(number, name)
+pub data UnmetOrder { shortfall: Shortfall, bin_count: Int }
 
-  claim if succeeds { @has_filled(old self, number, name) }
+// Fills an order with everything in the bins, since nobody can pick the right color out of them.
+pub fn Workshop.fill(edit self, number: Int, bins: Set<Text>) -> Order
+    fails NoSuchOrder | Refusal | UnmetOrder {
+  // It works exactly when the order is open, and the beads in the bins meet it.
+  claim succeeds == (old self).can_fill(number, bins)
+
+  claim if succeeds { @has_filled(old self, number, bins) }
   claim if fails { identical(self, old self) }
 
   order = copy (@board.orders.get(number) else fail NoSuchOrder { number })
-  bin = @machine.part(name)
-  if bin.device is not :bin { fail Refusal.not_a_bin(name) }
-  if order.shortfall(bin.backlog) is some(shortfall) { fail shortfall }
-  @machine.sell(name, order)
+  if order.shortfall(@machine.gather(bins)) is some(shortfall) {
+    fail UnmetOrder { shortfall, bin_count: bins.size }
+  }
+
+  @machine.sell(bins, order)
   @board.close(number)
   @books.note_earned(order.pay())
   order

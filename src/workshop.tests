@@ -118,8 +118,12 @@ fn Twins.take_step(edit self, step: Step) {
   action = step.action(@real.machine) else return
   _ = play.act(edit @real, action) catch _ { return }
 
-  // Dyed beads don't meet the order, so they leave by the scrap.
-  _ = play.act(edit @dyed, if action is :fill(_, bin) { :tip(bin, :scrap) } else { action })
+  if action is :fill(_, bins) {
+    // Dyed beads don't meet the order, so they leave by the scrap.
+    for bin in bins { _ = play.act(edit @dyed, :tip(bin, :scrap)) }
+  } else {
+    _ = play.act(edit @dyed, action)
+  }
 }
 
 fn Twins.expect_old_beads_are_marked(self, name: Str) {
@@ -261,7 +265,7 @@ type Dealing = step(Step) | sell | hire(Spot) | end_delivery
 
 fn Clerk.deal(edit self, dealing: Dealing) {
   match dealing {
-    :sell | :step(:fill(_, _)) => @sell()
+    :sell | :step(:fill(_, _, _)) => @sell()
     :step(step) => {
       for _ in 0..step.shake_count() { @tick() }
       if step.action(@real.machine) is some(action) { @act(action) }
