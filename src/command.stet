@@ -50,7 +50,8 @@ pub fn parse(line: Str) -> Command fails Misread {
     ["tip", name, target] => :act(:tip(name, parse_target(target)))
     ["remove", name] => :act(:remove(name))
     ["motor", name] => :act(:motor(name))
-    ["fill", number, name] if number.to_int() is some(parsed) => :act(:fill(parsed, Set.of([name])))
+    ["fill", number, _, ..] if number.to_int() is some(parsed) =>
+      :act(:fill(parsed, Set.of(words[2..].map(word => "{word}"))))
     ["help"] => :ask(:help)
     ["look" | "l"] => :ask(:look)
     ["inspect" | "look" | "l", name] => :ask(:inspect(name))

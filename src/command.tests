@@ -56,6 +56,19 @@ test "a command with the wrong words is explained" {
   }
 }
 
+test "a fill keeps its bins in the order typed, and each only once" {
+  expect parse("fill 1 c A b a c") is :act(:fill(1, bins)) and bins.keys() == ["c", "a", "b"]
+}
+
+test "a fill with no order or no bin is shown its form" {
+  usage = "  fill NUMBER BIN [BIN ...] hands over whole bins, if together they meet that order"
+  expect parse(each("fill", "fill 1", "fill a", "fill a b")) fails Misread {
+    advice: "Try:\n{usage}",
+  }
+
+  expect help.text().lines().has(usage)
+}
+
 test "any line is a command or gets advice" (line: Text) {
   _ = parse(line) catch misread {
     expect not misread.advice.is_empty()

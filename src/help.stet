@@ -34,7 +34,10 @@ const entries: List<Entry> = [
   Entry { usage: "tip PART TO", purpose: "empties it into another part, or scrap" },
   Entry { usage: "remove PART", purpose: "takes it out, and returns its beads to the hopper" },
   Entry { usage: "motor PART", purpose: "doubles its pace until the delivery ends, for a price" },
-  Entry { usage: "fill NUMBER BIN", purpose: "hands over the whole bin, if it meets that order" },
+  Entry {
+    usage: "fill NUMBER BIN [BIN ...]",
+    purpose: "hands over whole bins, if together they meet that order",
+  },
   Entry { usage: "say MESSAGE", purpose: "talks to everyone" },
   Entry { usage: "who", purpose: "lists the players" },
   Entry { usage: "quit", purpose: "leaves the machine running without you" },
@@ -66,7 +69,7 @@ const first_steps = """
   """
 
 fn lines(shown: [Entry]) -> Text {
-  shown.map(entry => "  {entry.usage.pad_end(25)}{entry.purpose}").join("\n")
+  shown.map(entry => "  {entry.usage.pad_end(24)} {entry.purpose}").join("\n")
 }
 
 pub fn text() -> Text { "{introduction}\n{lines(entries)}\n{prices}\n{first_steps}" }
