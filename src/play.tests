@@ -1,3 +1,4 @@
+import random
 import ./bead { Bead, Color, Tenths }
 import ./device { Device, Luck, Outlet }
 import ./machine { Part, Target }
@@ -250,6 +251,55 @@ test "the maker takes more than one bin could hold, for the usual pay and no bil
     == "filled order 1 from d, c, a and b. Bozena paid 225 coins, and the till has 225."
   expect workshop.machine.ledger.sold == 600
   expect answer(workshop, :books).ends_with("dumped 0, tips 0, bill 0, profit 225.")
+}
+
+// Says what a fill of order 1 gets, from NOTES.md, by adding up the numbers that the bins were
+// given. It's none if the order is met.
+fn plain_refusal(bins: [(Str, Int, Int)], typed: [Str]) -> Text? {
+  for name in typed {
+    if name == "hopper" { return "Orders are filled from bins, and hopper isn't one." }
+    if not bins.any(bin => bin.0 == name) { return "There's no part named {name}." }
+  }
+
+  named = bins.filter(bin => typed.has(bin.0))
+  red = named.sum(bin => bin.1)
+  total = named.sum(bin => bin.1 + bin.2)
+  if red < 50 {
+    "{if named.size == 1 { "That bin has" } else { "Those bins have" }} {red} red, and the order needs 50."
+  } else if red * 100 < total * 85 {
+    "{if named.size == 1 { "That bin is" } else { "Those bins are" }} {red * 100 / total}% red, and the order needs 85%."
+  } else {
+    none
+  }
+}
+
+test "whichever bins are named, a fill agrees with plain sums and touches no other" (seed: u64) {
+  var rng = random.new(seed)
+  names: List<Str> = ["a", "b", "c", "d"]
+  bins = names.map(name => (name, rng.below(60), rng.below(12)))
+  words = names.repeat(5) + ["hopper", "x"]
+  typed = List.filled_by(1 + rng.below(5), _ => words[rng.below(words.size)])
+  :act(action) = command.parse("fill 1 {typed.join(" ")}") else panic("it isn't an action")
+
+  var workshop = workshop_with_bins(bins)
+  before = copy workshop.machine.parts
+  var refusal: Text? = none
+  _ = act(edit workshop, action) catch e {
+    refusal = match e {
+      Refusal(why) => refusal_text(why)
+      UnmetOrder(unmet) => shortfall_text(unmet)
+      else => panic("the order is open")
+    }
+  }
+
+  expect refusal == plain_refusal(bins, typed)
+  taken = bins.filter(bin => refusal is none and typed.has(bin.0))
+  expect workshop.machine.ledger.sold == taken.sum(bin => bin.1 + bin.2)
+  expect workshop.books.till == if refusal is none { 225 } else { 0 }
+  for name, part in before {
+    is_taken = taken.any(bin => bin.0 == name)
+    expect workshop.machine.parts[name] == if is_taken { Part { device: :bin } } else { part }
+  }
 }
 
 test shortfall_text {
