@@ -30,6 +30,25 @@ fn audit(edit player: Connection) -> Int {
   held
 }
 
+// Offers every bin for one order. Their beads are unsorted, so they're too impure for any.
+fn offer_every_bin(edit player: Connection) {
+  bins = List.filled_by(bin_count, n => "b{n}").join(" ")
+  loop {
+    _ = ask(edit player, "orders", "Open orders:")
+    offer = await_line(edit player, " wants ")
+    number = offer.cut(':').0.trim()
+    player.send("fill {number} {bins}\n")
+
+    // The reply comes after the other orders, and any news.
+    var reply = await_line(edit player, "")
+    while reply.starts_with("* ") or reply.starts_with("  ") { reply = await_line(edit player, "") }
+    if reply.starts_with("Those bins are ") { return }
+
+    // At this pace, an order may run out between the two lines.
+    if reply != "Order {number} isn't open." { panic("the bins weren't refused") }
+  }
+}
+
 fn fill_the_floor(edit builder: Connection) {
   for n in 0..bin_count {
     _ = ask(edit builder, "build bin b{n}", "You built")
@@ -68,6 +87,7 @@ fn main() {
       _ = ask(edit player, "chart b{n % bin_count} length", "The length of the newest 100")
       _ = ask(edit player, "motor mesh", "That motor costs 100 coins, and the till has 0.")
       _ = ask(edit player, "books", "Best: delivery 1, profit 0.")
+      offer_every_bin(edit player)
       if audit(edit player) < bin_count * 200 { panic("beads are missing") }
     }
   })
