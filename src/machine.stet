@@ -570,8 +570,18 @@ pub fn Machine.sell(edit self, bins: Set<Text>, order: Order) {
   proved require @has_bins(bins) and order.is_met_by(@beads_in(bins.keys()))
   claim @has_sold(old self, bins.keys())
 
-  for name in bins.keys() {
-    beads = @parts[name].backlog.take()
-    @ledger.note_sold(beads)
+  names = bins.keys()
+  for at, name in names {
+    invariant @has_sold(old self, names[..at])
+
+    @hand_over(name)
   }
+}
+
+fn Machine.hand_over(edit self, name: Text) {
+  proved require @parts.has(name)
+  claim @has_sold(old self, [name])
+
+  beads = @parts[name].backlog.take()
+  @ledger.note_sold(beads)
 }

@@ -118,7 +118,10 @@ fn Room.tick(edit self, edit tx: Tx) {
 fn Room.act(edit self, edit tx: Tx, player: Str, action: Action) -> Text {
   // The action is carried out once, and the workshop changes in no other way.
   claim play.act.calls.size == 1
-  claim before play.act(workshop, done) { identical(workshop, old @workshop) and done == action }
+  claim before play.act(workshop, done) {
+    identical(workshop, old @workshop) and identical(done, action)
+  }
+
   claim every play.act(workshop, _) returned _ { succeeds and identical(@workshop, workshop) }
   claim if action is :fill(number, bins) and (old @workshop).can_fill(number, bins) { succeeds }
 

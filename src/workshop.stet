@@ -263,6 +263,13 @@ pub fn Workshop.fill(edit self, number: Int, bins: Set<Text>) -> Order
   claim if succeeds { @has_filled(old self, number, bins) }
   claim if fails { identical(self, old self) }
 
+  // However the bins were added up, the maker isn't shorted: the beads that left meet the order.
+  claim if succeeds {
+    (old @board).orders[number].is_met_by(
+      @machine.ledger.departed[(old @machine).ledger.departed.size..]
+    )
+  }
+
   order = copy (@board.orders.get(number) else fail NoSuchOrder { number })
   if order.shortfall(@machine.gather(bins)) is some(shortfall) {
     fail UnmetOrder { shortfall, bin_count: bins.size }
