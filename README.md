@@ -24,6 +24,8 @@ With that seed, `orders` shows that order 1 wants 50 red beads at 85% purity, an
 
 After a minute, `inspect reds` and `fill 1 reds`. Use `look` to see where beads are backing up, and `knock thin` if it clogs.
 
+If a color is spread over several bins, name them all, as in `fill 1 reds more`. They're judged as one lot, and the maker takes everything in them. That needs no `tip`, and a refusal leaves them as they were.
+
 Each delivery brings new shapes, so beads from an earlier one would mislead you. `chart` draws those as small letters, and `sample` marks them `old`. They still sort and fill orders like any others.
 
 No part and no command chooses beads by color, but sorting by hand is allowed. A script can pick colors out by watching and tipping small lots, and so fill orders with no sieve, slot or ramp.
@@ -49,7 +51,7 @@ Each delivery is a round, and `books` shows its profit and the best one to beat.
 - **No part sorts by color or by delivery.** Take two machines that differ only in their beads' colors and deliveries, and shake them with the same luck: every bead ends up in the same place in both. Pouring, tipping and removing take beads in their order until there's no room, whatever their color or delivery. That doesn't stop players from picking out small lots by hand.
 - **A bead remembers its delivery.** It's poured with the number of the current one, which goes up at every 600th shake, and no move changes that. `chart` and `sample` are given a part's beads along with the current number. The marks and warnings that they make of those are only tested.
 - **A plug stays until its part is knocked, set or removed.** No other command frees one, and nor does time. A bead plugs a hole exactly when it's 0.1 or 0.2 mm too big, lands on an open one and has the luck to stick.
-- **Filling an order works exactly when it's open and the bin's beads meet its count and purity.** Only their colors count, so old beads do as well as fresh ones. Those very beads leave, and that order alone is closed and paid, by the rule in NOTES.md. No other command sells a bead or earns a coin, and nor does time. An order is due 300 to 449 shakes after it's posted. Until then it stays open on the same terms, unless it's filled, and then it closes for good. Each shake ends with at least three open.
+- **Filling an order works exactly when it's open and the named bins' beads together meet its count and purity.** Each name has to be a bin's, and no bin counts twice. Only their colors count, so old beads do as well as fresh ones. Those very beads leave, and that order alone is closed and paid, by the rule in NOTES.md. A bin that isn't named is left as it was, no tip or dumped bead is entered in the books, and a refused `fill` takes nothing. No other command sells a bead or earns a coin, and nor does time. An order is due 300 to 449 shakes after it's posted. Until then it stays open on the same terms, unless it's filled, and then it closes for good. Each shake ends with at least three open.
 - **The till is never below zero, and holds what orders have paid, less what it has paid for motors and bills.** Only `fill`, `motor` and the end of a delivery change it. Each delivery's bill is paid once, as it ends, and is cut down only to what it earned or the till holds. The bill and the profit follow the rules in NOTES.md.
 - **Every scrapped bead either spilled, or is counted as dumped in exactly one delivery.** Each command and shake enters just what it earned, spent on a motor, dumped and tipped, in the delivery in which it happens. The shake that ends a delivery counts in that one. The books keep the last five accounts as they ended, and the earliest with the best profit.
 - **A motor never outlasts its delivery or its part,** and nothing else stops it. `motor` works exactly when the part is there, isn't a bin and has none, and the till has the price. Nothing else starts one.
@@ -65,6 +67,7 @@ The proofs start at a command that has been read, and stop before its reply is w
 - That `chart` and `sample` mark and count just the old beads. Random play is compared with a twin machine whose beads are dyed by delivery.
 - That `books` shows the right numbers. Random play is compared with plain books that are kept by counting beads.
 - That commands other than `fill` and `motor` are refused only when they should be, and which reason a refusal gives. Random runs of the machine are compared, bead for bead, with a plain one that shares none of its rules.
+- The numbers in a refused `fill`, its wording for one bin and for several, and the order in which a reply lists bins. Drawn fills, some of which name a bin twice, are compared with plain sums.
 - That `set`, `knock`, `tip` and `remove` report the right numbers.
 - The time between shakes, the odds of landing on a plug or sticking, what's in a delivery, that a seed repeats it with or without motors, what orders ask for, that no more than three are open, and that most can be filled in time.
 - That no player can stop the works for the others: players who act at once, stop reading or send too much, the time limits, and a full house of 200.
