@@ -46,24 +46,27 @@ Each delivery is a round, and `books` shows its profit and the best one to beat.
 ## How sure it is
 ### Proved
 - **No bead is duplicated or lost,** however the parts are connected. Each one that was poured is in one part, or has left once, by being sold or scrapped, and the counts of those add up. Apart from fresh beads that spill from a full hopper, shaking scraps nothing unless an outlet leads to the scrap.
-- **A bead only goes through an opening that it fits.** A sieve or a slot picks `through` exactly when the bead fits with some face forward, and lands on an open hole. In a shake, whatever a part or the scrap gains comes by an outlet that leads there, and that the bead has the shape for. That holds for ramps too, and with motors.
-- **A bead moves one step in a shake at most,** and only from the front of a part, as far back as its pace. The paces are those in the table, or twice that with a motor, and no part holds more than the table says. Six beads are poured after each shake, or 12 if the hopper's motor is still running.
+- **A bead only goes through an opening that it fits.** A sieve or a slot picks `through` exactly when the bead fits with some face forward, and lands on an open hole. In a shake, a bead only leaves its part by an outlet that suits its shape, and goes where that outlet leads. That holds for ramps too, and with motors.
+- **A bead moves one step in a shake at most,** and a part handles only its oldest beads, no more than its pace. The paces are those in the table, or twice that with a motor, and no part holds more than the table says. Six beads are poured after each shake, or 12 if the hopper's motor is still running.
 - **No part sorts by color or by delivery.** Take two machines that differ only in their beads' colors and deliveries, and shake them with the same luck: every bead ends up in the same place in both. Pouring, tipping and removing take beads in their order until there's no room, whatever their color or delivery. That doesn't stop players from picking out small lots by hand.
-- **A bead remembers its delivery.** It's poured with the number of the current one, which goes up at every 600th shake, and no move changes that. `chart` and `sample` are given a part's beads along with the current number. The marks and warnings that they make of those are only tested.
+- **A bead remembers its delivery.** It's poured with the current delivery's number, and no move changes that. The current number goes up at every 600th shake. How `chart` and `sample` mark old beads is only tested.
 - **A plug stays until its part is knocked, set or removed.** No other command frees one, and nor does time. A bead plugs a hole exactly when it's 0.1 or 0.2 mm too big, lands on an open one and has the luck to stick.
-- **Filling an order works exactly when it's open and the named bins' beads together meet its count and purity.** Each name has to be a bin's, and no bin counts twice. Only their colors count, so old beads do as well as fresh ones. Those very beads leave, and that order alone is closed and paid, by the rule in NOTES.md. A bin that isn't named is left as it was, no tip or dumped bead is entered in the books, and a refused `fill` takes nothing. No other command sells a bead or earns a coin, and nor does time. An order is due 300 to 449 shakes after it's posted. Until then it stays open on the same terms, unless it's filled, and then it closes for good. Each shake ends with at least three open.
+- **Filling an order works exactly when it's open and the named bins' beads together meet its count and purity.** Each name has to be a bin's, and no bin counts twice. Only the beads' colors count, so old beads do as well as fresh ones.
+- **A `fill` takes just the beads in the named bins, and a refused one takes nothing.** That order alone is closed and paid, by the rule in NOTES.md, and nothing is added to the bill. No other command sells a bead or earns a coin, and nor does time.
+- **An order stays open on the same terms until it's filled or due,** and then closes for good. It's due 300 to 449 shakes after it's posted. Each shake ends with at least three open.
 - **The till is never below zero, and holds what orders have paid, less what it has paid for motors and bills.** Only `fill`, `motor` and the end of a delivery change it. Each delivery's bill is paid once, as it ends, and is cut down only to what it earned or the till holds. The bill and the profit follow the rules in NOTES.md.
 - **Every scrapped bead either spilled, or is counted as dumped in exactly one delivery.** Each command and shake enters just what it earned, spent on a motor, dumped and tipped, in the delivery in which it happens. The shake that ends a delivery counts in that one. The books keep the last five accounts as they ended, and the earliest with the best profit.
 - **A motor never outlasts its delivery or its part,** and nothing else stops it. `motor` works exactly when the part is there, isn't a bin and has none, and the till has the price. Nothing else starts one.
-- **Every loop has a chute,** only a chute feeds the hopper, and no outlet leads to a part that's gone.
-- **Commands do what they're asked.** `build`, `connect`, `set` and `remove` change just the part or outlet that they name, except that outlets to a removed part then lead nowhere. No other command changes a part's setting or connections, and nor does time. `knock` and `set` leave no plug. Only `tip`, `remove` and `fill` take a bead out of its part, and a refused command changes nothing.
+- **Every loop has a chute,** only a chute's outlet can lead to the hopper, and no outlet leads to a part that's gone.
+- **An accepted command does what it's asked.** `build`, `connect`, `set` and `remove` change just the part or outlet that they name, except that a removed part's beads go to the hopper or the scrap, and outlets to it then lead nowhere. No other command changes a part's setting or connections, and nor does time. `knock` and `set` leave no plug. Only `tip`, `remove` and `fill` take a bead out of its part, and a refused command changes nothing.
 - **Only a shake, or a command that's accepted, changes the works.** Joining, leaving, talking, asking a question and being refused leave them just as they were. A line is carried out once at most, as the command that it was read as. Nothing else runs a command, and only the clock lets a shake pass.
 - Purity is worked out as the color's share, rounded down.
-- No lookup or sum can fail in the code for beads, parts, the machine, deliveries and orders, short of a counter overflowing.
+- Moving a bead, changing a part, making a fresh bead or a new order, and judging beads against an order can't crash, short of a counter overflowing. That isn't proved of a whole shake or a whole command: see "Checked at run time".
 
 ### Only tested
-The proofs start at a command that has been read, and stop before its reply is worded. They take it on trust that Stet's shared state makes one change at a time, and undoes one that fails. They also trust that the function which it's given to list its tables is `Room.visit_tables`, which is proved to leave the works alone. These are only tested:
-- Reading commands, and the text of replies, inspections, charts, `books` and news, and that each player gets them in order.
+The proofs start at a command that has been read, and stop before its reply is worded. They take it on trust that Stet's shared state makes one change at a time, undoes one that fails, and is set up with a function that leaves the works alone (`Room.visit_tables`, which is proved to). These are only tested:
+- Reading commands, and that each one that's read is passed on to the works.
+- The text of replies, inspections, charts, `books` and news, and that each player gets them in order.
 - That `chart` and `sample` mark and count just the old beads. Random play is compared with a twin machine whose beads are dyed by delivery.
 - That `books` shows the right numbers. Random play is compared with plain books that are kept by counting beads.
 - That commands other than `fill` and `motor` are refused only when they should be, and which reason a refusal gives. Random runs of the machine are compared, bead for bead, with a plain one that shares none of its rules.
@@ -73,4 +76,4 @@ The proofs start at a command that has been read, and stop before its reply is w
 - That no player can stop the works for the others: players who act at once, stop reading or send too much, the time limits, and a full house of 200.
 
 ### Checked at run time
-Counters, and the indexes and arithmetic in the rest of the code. A failure there would undo one command and end that player's connection, or undo one shake. The same shake is tried again at the next beat.
+Counters, and the other lookups and sums, including some in running a shake, keeping the books and wording replies. A failure there would undo one command and end that player's connection, or undo one shake. The same shake is tried again at the next beat.
