@@ -361,6 +361,27 @@ test "a bin's beads are old from the next delivery on, even back in the hopper" 
   })
 }
 
+const cost_of_clearing = "That dumps any fresh ones too, and adds to the bill."
+
+test "the advice for an idle hopper's old beads says what it costs" with scenarios {
+  with_slow_server(() => {
+    wait_for_shake(20)
+    for reply in [ask("chart hopper width"), ask("sample hopper")] {
+      expect has_no_warning(reply) and not reply.contains(cost_of_clearing)
+    }
+
+    wait_for_shake(620)
+    expect ask("chart hopper width").lines().last_items(2) == [
+      "Small letters are from an earlier delivery: 100 of 100. To clear them out: tip hopper scrap",
+      cost_of_clearing,
+    ]
+    expect ask("sample hopper").lines().last_items(2) == [
+      "Rows marked old are from an earlier delivery: 12 of 12. To clear them out: tip hopper scrap",
+      cost_of_clearing,
+    ]
+  })
+}
+
 test "a warning counts just the old beads that are shown" with scenarios {
   with_slow_server(() => {
     wait_for_shake(610)
