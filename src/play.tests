@@ -192,6 +192,44 @@ test "a newcomer is warned that an idle hopper holds an earlier delivery" {
   expect not answer(workshop, question).contains("earlier delivery")
 }
 
+// Returns the commands that a reply spells out at the end of a line, ready to be typed.
+fn advised_actions(reply: Str) -> List<Action> {
+  var actions = List<Action>()
+  for line in reply.lines() {
+    words = line.words().list()
+    for start in 0..words.size {
+      typed = command.parse(words[start..].join(" ")) catch _ { continue }
+      if typed is :act(action) { actions.push(action) }
+    }
+  }
+
+  actions
+}
+
+expect advised_actions("Too full.\nTry this: tip a scrap") == [Action.tip("a", :scrap)]
+
+test "whatever players do, an answer mentions the bill exactly when its advice would add to it" (
+  steps: List<Step>,
+  measure: Measure,
+) {
+  var workshop = Workshop(1)
+  while workshop.now < 590 { _ = workshop.tick() }  // So that play runs into the next delivery.
+  for step in opening + [:wait(5)] + steps { take_step(edit workshop, step) }
+
+  var questions: List<Question> = [:look, :orders]
+  for name in workshop.machine.parts.keys() {
+    questions.append([:inspect(name), :sample(name), :chart(name, measure)])
+  }
+
+  for question in questions {
+    reply = answer(workshop, question)
+    var obeyed = copy workshop
+    for action in advised_actions(reply) { _ = act(edit obeyed, action) }
+    has_cost = obeyed.books.current.bill() > workshop.books.current.bill()
+    expect (reply, reply.contains("adds to the bill")) == (reply, has_cost)
+  }
+}
+
 test "beads of the first delivery fill an order in the second, for the usual pay" {
   var workshop = Workshop(1)  // Its first delivery's reds are the thickest.
   for action in [
