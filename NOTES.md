@@ -21,7 +21,7 @@
 
 ## Other rules
 - A delivery lasts 600 shakes, and has five shapes, each with its own color about 94% of the time. They're drawn afresh, so a color may keep its kind of shape, usually at another size. Beads from the last one stay where they are. Those poured in the shake that announces a delivery belong to it.
-- `chart` shows a part's newest 100 beads, and `sample` its newest 12. In a chart's row, each color's capitals come just before its small letters. Each ends with a warning that counts the old beads among those shown, and has none if they're all further back. `inspect` doesn't mark old plugs.
+- `chart` shows a part's newest 100 beads, and `sample` its newest 12. In a chart's row, each color's capitals come just before its small letters. Each ends with a warning that counts the old beads among those shown, and has none if they're all further back. It advises tipping the part into the scrap, and a second line says that this dumps any fresh beads too, and adds to the bill. `inspect` doesn't mark old plugs.
 - The works run whether or not anyone is there, and start with 100 beads in the hopper. Nothing is saved, for now.
 - Beads that don't fit in the hopper spill into the scrap, where they're counted. Players can send beads there too. Nothing comes back from the scrap.
 - A bead moves one step in a shake at most. If its outlet leads nowhere, or to a full part, it waits and holds up those behind it. On a sieve or a slot it lands on a hole again at each shake, so it may leave by the other outlet, or become a plug.

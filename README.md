@@ -68,6 +68,7 @@ The proofs start at a command that has been read, and stop before its reply is w
 - Reading commands, and that each one that's read is passed on to the works.
 - The text of replies, inspections, charts, `books` and news, and that each player gets them in order.
 - That `chart` and `sample` mark and count just the old beads. Random play is compared with a twin machine whose beads are dyed by delivery.
+- That their advice to tip old beads away says that it adds to the bill. After random play, the advice is followed and the bills are compared.
 - That `books` shows the right numbers. Random play is compared with plain books that are kept by counting beads.
 - That commands other than `fill` and `motor` are refused only when they should be, and which reason a refusal gives. Random runs of the machine are compared, bead for bead, with a plain one that shares none of its rules.
 - The numbers in a refused `fill`, its wording for one bin and for several, and the order in which a reply lists bins. Drawn fills, some of which name a bin twice, are compared with plain sums.

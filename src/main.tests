@@ -326,15 +326,21 @@ fn count_marks(sample: Str) -> Int { sample.lines().count(line => line.ends_with
 
 fn has_no_warning(reply: Str) -> Bool { not reply.contains("earlier delivery") }
 
+const cost_of_clearing = "That dumps any fresh ones too, and adds to the bill."
+
 fn expect_keep_is_all_old() {
   chart = ask("chart keep thickness")
-  expect chart.lines().last()
-    == "Small letters are from an earlier delivery: 100 of 100. To clear them out: tip keep scrap"
+  expect chart.lines().last_items(2) == [
+    "Small letters are from an earlier delivery: 100 of 100. To clear them out: tip keep scrap",
+    cost_of_clearing,
+  ]
   expect count_letters(chart) == (0, 100)
   sample = ask("sample keep")
   expect count_marks(sample) == 12
-  expect sample.lines().last()
-    == "Rows marked old are from an earlier delivery: 12 of 12. To clear them out: tip keep scrap"
+  expect sample.lines().last_items(2) == [
+    "Rows marked old are from an earlier delivery: 12 of 12. To clear them out: tip keep scrap",
+    cost_of_clearing,
+  ]
 }
 
 test "a bin's beads are old from the next delivery on, even back in the hopper" with scenarios {
@@ -357,11 +363,10 @@ test "a bin's beads are old from the next delivery on, even back in the hopper" 
     }
 
     carry_out(["tip hopper scrap", "remove keep"])
-    expect ask("chart hopper width").ends_with(": 100 of 100. To clear them out: tip hopper scrap")
+    expect ask("chart hopper width")
+      .ends_with(": 100 of 100. To clear them out: tip hopper scrap\n{cost_of_clearing}")
   })
 }
-
-const cost_of_clearing = "That dumps any fresh ones too, and adds to the bill."
 
 test "the advice for an idle hopper's old beads says what it costs" with scenarios {
   with_slow_server(() => {
@@ -424,6 +429,7 @@ test "plugs from an earlier delivery are old when they're knocked loose" with sc
     expect ask("sample thin").lines()[1..].join("\n") == """
       {rows.join("\n")}
       Rows marked old are from an earlier delivery: {rows.size} of {rows.size}. To clear them out: tip thin scrap
+      {cost_of_clearing}
       """
   })
 }

@@ -183,8 +183,10 @@ test "a newcomer is warned that an idle hopper holds an earlier delivery" {
   for _ in 0..599 { _ = workshop.tick() }
   expect not answer(workshop, question).contains("earlier delivery")
   _ = workshop.tick()
-  expect answer(workshop, question)
-    .ends_with("earlier delivery: {shown} of {shown}. To clear them out: tip hopper scrap")
+  expect answer(workshop, question).ends_with(
+    "earlier delivery: {shown} of {shown}. To clear them out: tip hopper scrap\n"
+      + "That dumps any fresh ones too, and adds to the bill."
+  )
   for _ in 0..50 { _ = workshop.tick() }  // Fresh beads spill, so the old ones are still there.
   expect answer(workshop, question).contains("earlier delivery")
   _ = act(edit workshop, :tip("hopper", :scrap))

@@ -96,9 +96,10 @@ fn letters(beads: [Bead], color: Color, current_delivery: Int) -> Text {
     + initial.repeat(old_count)
 }
 
-// Old beads would teach a player the wrong shapes, so they get a last line if any are shown.
+// Old beads would teach a player the wrong shapes, so a warning comes last if any are shown.
 fn warning(marks: Str, name: Str, shown: [Bead], current_delivery: Int) -> Text {
   old_count = shown.count(one => one.is_old(current_delivery))
   if old_count == 0 { return "" }
   "\n{marks} are from an earlier delivery: {old_count} of {shown.size}. To clear them out: tip {name} scrap"
+    + "\nThat dumps any fresh ones too, and adds to the bill."
 }

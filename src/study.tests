@@ -51,6 +51,7 @@ test "old beads are marked, and the warning comes last" {
     "  blue         6.0       6.0       2.0        33",
     "  red          3.1       3.0       2.9        93",
     "Rows marked old are from an earlier delivery: 1 of 3. To clear them out: tip jar scrap",
+    "That dumps any fresh ones too, and adds to the bill.",
   ]
 
   green = Bead { ..beads[0], color: :green }
@@ -61,5 +62,6 @@ test "old beads are marked, and the warning comes last" {
     "    2.7-2.9 |Rr",
     "That's only a few. Collect more in a bin, and chart that.",
     "Small letters are from an earlier delivery: 4 of 6. To clear them out: tip jar scrap",
+    "That dumps any fresh ones too, and adds to the bill.",
   ]
 }

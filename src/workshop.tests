@@ -151,8 +151,10 @@ fn expect_warning(reply: Str, marks: Str, are_old: [Bool], name: Str) {
   if old_count == 0 {
     expect not reply.contains("earlier delivery")
   } else {
-    expect reply.lines().last()
-      == "{marks} are from an earlier delivery: {old_count} of {are_old.size}. To clear them out: tip {name} scrap"
+    expect reply.lines().last_items(2) == [
+      "{marks} are from an earlier delivery: {old_count} of {are_old.size}. To clear them out: tip {name} scrap",
+      "That dumps any fresh ones too, and adds to the bill.",
+    ]
   }
 }
 
