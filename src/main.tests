@@ -738,3 +738,37 @@ test "when players fill from the same bins and tip one at once, it's all of them
     }
   })
 }
+
+// ann repeats a line without reading, until her replies are held up. Only then does bob join and
+// send his lines. Returns all the news that she gets when she reads again.
+fn news_after_holdup(line: Str, bobs_lines: Str) -> List<Text> {
+  carry_out(["build sieve f 3"])
+  reply = ask(line)
+  line_count = 140_000 / reply.size  // That's more than her socket and the server's buffer hold.
+  unread = write_bytes("ann", "{line}\n".repeat(line_count), 0s)
+  wait(1s)
+  join("bob")
+  _ = send("bob", bobs_lines)
+
+  text = unread.bytes().utf8_lossy() + send("ann", "")
+  expect text.count("{reply}\n") == line_count
+  text.replace("{reply}\n", "").lines().map(news => "{news}")
+}
+
+const bobs_knock: Text = "* bob knocked 0 beads loose from f."
+
+test "a player who is 256 lines behind has missed nothing" with scenarios {
+  line = each("knock f", "look f")
+  with_slow_server(() => {
+    expect news_after_holdup(line, "knock f\n".repeat(255))
+      == ["* bob comes in."] + List.filled(255, bobs_knock)
+  })
+}
+
+test "a player's own change isn't among the lines that they missed" with scenarios {
+  line = each("knock f", "look f")
+  with_slow_server(() => {
+    expect news_after_holdup(line, "knock f\n".repeat(299))
+      == ["* You missed 44 lines."] + List.filled(256, bobs_knock)
+  })
+}
