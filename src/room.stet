@@ -16,17 +16,14 @@ pub const news_added = tasks.Notify.new()
 
 pub shared port Shared = SharedState<Room>
 
-// `heard` counts the lines of news that this player has had, or that came before they did.
+// `heard` counts the lines of news that this player has had, or that aren't meant for them.
 data Player { heard: Int }
-
-// The player who caused a line has had a reply of their own, and isn't sent it.
-data News { text: Text, cause: Text? }
 
 // The players and their news. It holds nothing of the works, so code that's given only the hall
 // can't change them.
 pub type Hall {
   players: Table<Text, Player> = Table(),
-  news: Queue<News> = Queue(),
+  news: Queue<Text> = Queue(),
   news_count: Int = 0,  // including the lines that have been dropped
 }
 
@@ -130,7 +127,7 @@ fn Room.act(edit self, edit tx: Tx, player: Str, action: Action) -> Text {
   claim if succeeds { play.leaves_beads_be(old @workshop, action, @workshop) }
 
   deed = @workshop.edit_value(workshop => play.act(edit workshop, action))
-  @hall.announce(edit tx, "* {player} {deed}", cause: player)
+  @hall.tell_others(edit tx, player, "* {player} {deed}")
   "You {deed}"
 }
 
@@ -138,7 +135,7 @@ fn Room.act(edit self, edit tx: Tx, player: Str, action: Action) -> Text {
 pub fn Hall.join(edit self, edit tx: Tx, player: Name) -> Bool {
   if @players.has(player) { return false }
   @announce(edit tx, "* {player} comes in.")
-  @players.put(player, Player { heard: @news_count })
+  @skip_news(player)
   true
 }
 
@@ -153,8 +150,19 @@ pub fn Hall.say(edit self, edit tx: Tx, player: Str, message: Str) {
   @announce(edit tx, "<{player}> {message}")
 }
 
-fn Hall.announce(edit self, edit tx: Tx, text: Str, take cause: Text? = none) {
-  @news.push_back(News { text, cause })
+// The player gets a reply in place of this line, so it's neither sent to them nor counted as
+// missed.
+fn Hall.tell_others(edit self, edit tx: Tx, player: Str, text: Str) {
+  require not @has_news_for(player)  // Or that would be skipped too.
+
+  @announce(edit tx, text)
+  @skip_news(player)
+}
+
+fn Hall.skip_news(edit self, player: Str) { @players.put(player, Player { heard: @news_count }) }
+
+fn Hall.announce(edit self, edit tx: Tx, text: Str) {
+  @news.push_back(text)
   @news_count += 1
   if @news.size() > max_news { @news.pop_front() }
   tx.wake_all(news_added)
@@ -173,7 +181,7 @@ pub fn Hall.take_news(edit self, player: Str) -> Text {
 
   for index in max(kept - unheard, 0)..kept {
     line = @news.get(index) else panic("the index is inside the queue")
-    if line.cause != player { text.add("{line.text}\n") }
+    text.add("{line}\n")
   }
 
   text
