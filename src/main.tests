@@ -772,3 +772,23 @@ test "a player's own change isn't among the lines that they missed" with scenari
       == ["* You missed 44 lines."] + List.filled(256, bobs_knock)
   })
 }
+
+test "talk doesn't push the game's news out of reach" with scenarios {
+  line = each("knock f", "look f")
+  with_slow_server(() => {
+    remarks = List.filled_by(300, n => "say {n + 1}\n").join("")
+    expect news_after_holdup(line, "set f 3.5\n{remarks}")
+      == ["* You missed 44 lines.", "* bob comes in.", "* bob set f to sieve 3.5."]
+        + List.filled_by(256, n => "<bob> {n + 45}")
+  })
+}
+
+test "a player who falls behind on talk and on the game gets both, in order" with scenarios {
+  line = each("knock f", "look f")
+  with_slow_server(() => {
+    var expected: List<Text> = ["* You missed 89 lines."]
+    for n in 45..=300 { expected.append(["<bob> {n}", bobs_knock]) }
+    expect news_after_holdup(line, List.filled_by(300, n => "say {n + 1}\nknock f\n").join(""))
+      == expected
+  })
+}
