@@ -38,7 +38,7 @@ type Happening =
   | shakes(Burst)
 
 // What a player was sent in one go, and all that they'd have been sent had they kept up.
-data Batch { sent: List<Text>, meant: List<Text> }
+data Batch { player: Text, sent: List<Text>, meant: List<Text> }
 
 // A room, and beside it an inbox for each player that drops nothing.
 type Postman {
@@ -58,7 +58,7 @@ fn Postman.catch_up(edit self, player: Str) {
   if not meant.is_empty() { expect @real.hall.has_news_for(player) }
   sent = @real.hall.take_news(player).lines().map(line => "{line}")
   expect not @real.hall.has_news_for(player)
-  @batches.push(Batch { sent, meant })
+  @batches.push(Batch { player, sent, meant })
 }
 
 // As on a connection, a player is sent their news before each line of theirs is answered.
@@ -125,4 +125,36 @@ test "whatever happens, each line for a player is sent once, in order, or counte
     expect notice
       == if missed == 0 { [] } else { ["* You missed {missed.with_noun("line", "lines")}."] }
   }
+}
+
+fn is_talk(line: Str) -> Bool { line.starts_with("<") }
+
+fn Batch.without_notice(self) -> List<Text> {
+  @sent.filter(line => not line.starts_with("* You missed "))
+}
+
+test "whatever happens, a player is sent the newest 256 lines of each kind" (
+  happenings: [Happening; 8],
+) {
+  for batch in batches_after(happenings) {
+    lines = batch.without_notice()
+    expect lines.filter(is_talk) == batch.meant.filter(is_talk).last_items(256)
+    expect lines.filter(line => not is_talk(line))
+      == batch.meant.filter(line => not is_talk(line)).last_items(256)
+  }
+}
+
+// Returns the game's news that ann is sent, in a room where these things happen.
+fn game_news_after(happenings: [Happening]) -> List<Text> {
+  batches_after(happenings)
+    .filter(batch => batch.player == "ann")
+    .flat_map(batch => batch.without_notice().filter(line => not is_talk(line)))
+}
+
+test "a player gets the same news of the game, however much the others talk" (
+  rounds: [(Happening, Burst); 6],
+) {
+  quiet = rounds.map(((happening, _)) => happening)
+  noisy = rounds.flat_map(((happening, burst)) => [happening, :say(:bob, burst)])
+  expect game_news_after(noisy) == game_news_after(quiet)
 }
