@@ -19,6 +19,7 @@
 13. A refused `fill` takes nothing from any bin, and a bin that a `fill` doesn't name is left as it was.
 14. A `fill` that names one bin is judged by that bin alone, and its refusals say `That bin`, not `Those bins`.
 15. Each line of news that's meant for a player is either sent to them once, in order, or counted once in a notice.
+16. No amount of talk makes a player miss any of the game's news.
 
 ## Other rules
 - A delivery lasts 600 shakes, and has five shapes, each with its own color about 94% of the time. They're drawn afresh, so a color may keep its kind of shape, usually at another size. Beads from the last one stay where they are. Those poured in the shake that announces a delivery belong to it.
@@ -47,4 +48,6 @@
 - Commands and names ignore case. A command with a tab or another control character is refused. A player's name is free again once they leave.
 - There's room for 32 parts, counting the hopper, and 200 players. A line of over 400 bytes ends its connection, and so does 5 minutes' silence partway through a line, or a minute's before giving a name. When the house is full, a newcomer takes the place of someone who has sent nothing at all for 5 seconds since connecting.
 - One person on the same machine or a private network may take every place. An Internet address gets half of them, once the house is three quarters full.
-- A player who falls more than 256 lines behind the news skips ahead, and is told how many they missed. That counts just the lines that they'd have been sent had they kept up, so not their own changes, and with none there's no notice. One who reads nothing for a minute while output is waiting is disconnected.
+- Talk is the lines that `say` makes, one's own included, and it has no limit. All other news is the game's, including comings and goings.
+- A player who has fallen behind gets the newest 256 lines of talk that they haven't had, and the newest 256 of the game's, together in the order that they happened. One notice comes first, and counts the missed lines of both kinds. It counts just those that they'd have been sent had they kept up, so not their own changes, and with none there's no notice.
+- A player who reads nothing for a minute while output is waiting is disconnected.

@@ -67,6 +67,7 @@ Each delivery is a round, and `books` shows its profit and the best one to beat.
 The proofs start at a command that has been read, and stop before its reply is worded. They take it on trust that Stet's shared state makes one change at a time, undoes one that fails, and is set up with a function that leaves the works alone (`Room.visit_tables`, which is proved to). These are only tested:
 - Reading commands, and that each one that's read is passed on to the works.
 - The text of replies, inspections, charts, `books` and news, and that each player gets them in order.
+- That each line of news is sent once or counted once as missed, and that talk never pushes out the game's news. Random comings, goings, talk and changes are compared with inboxes that drop nothing.
 - That `chart` and `sample` mark and count just the old beads. Random play is compared with a twin machine whose beads are dyed by delivery.
 - That their advice to tip old beads away says that it adds to the bill. After random play, the advice is followed and the bills are compared.
 - That `books` shows the right numbers. Random play is compared with plain books that are kept by counting beads.
@@ -77,4 +78,4 @@ The proofs start at a command that has been read, and stop before its reply is w
 - That no player can stop the works for the others: players who act at once, stop reading or send too much, the time limits, and a full house of 200.
 
 ### Checked at run time
-Counters, and the other lookups and sums, including some in running a shake, keeping the books and wording replies. A failure there would undo one command and end that player's connection, or undo one shake. The same shake is tried again at the next beat.
+Counters, and the other lookups and sums, including some in running a shake, keeping the books and wording replies. Also that a player has had all their news when a change of theirs is announced. A failure there would undo one command and end that player's connection, or undo one shake. The same shake is tried again at the next beat.

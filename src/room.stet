@@ -9,22 +9,50 @@ import ./view
 import ./workshop { Workshop }
 
 // Everyone reads the same news at their own pace, so a slow reader holds up nobody. One who falls
-// further behind than this skips ahead.
+// further behind than this, on either kind of news, skips ahead on that kind.
 const max_news = 256
 
 pub const news_added = tasks.Notify.new()
 
 pub shared port Shared = SharedState<Room>
 
-// `heard` counts the lines of news that this player has had, or that aren't meant for them.
-data Player { heard: Int }
+// These count the lines of each feed that a player has had, or that aren't meant for them.
+data Player { game_heard: Int, talk_heard: Int }
+
+// `number` counts the lines of both kinds that came before this one.
+data Line { number: Int, text: Text }
+
+// The newest lines of one kind of news.
+type Feed {
+  lines: Queue<Line> = Queue(),
+  count: Int = 0,  // including the lines that have been dropped
+}
+
+fn Feed.add(edit self, take line: Line) {
+  @lines.push_back(line)
+  @count += 1
+  if @lines.size() > max_news { @lines.pop_front() }
+}
+
+// Returns what's still kept of the lines that came after the first `heard`.
+fn Feed.lines_after(self, heard: Int) -> List<read Line> {
+  dropped = @count - @lines.size()
+  var unheard = List<read Line>()
+  for index in max(heard - dropped, 0)..@lines.size() {
+    unheard.push(@lines.get(index) else panic("the index is inside the queue"))
+  }
+
+  unheard
+}
 
 // The players and their news. It holds nothing of the works, so code that's given only the hall
 // can't change them.
 pub type Hall {
   players: Table<Text, Player> = Table(),
-  news: Queue<Text> = Queue(),
-  news_count: Int = 0,  // including the lines that have been dropped
+
+  // They're kept apart, so that talk can't push the game's news out.
+  game: Feed = Feed {},
+  talk: Feed = Feed {},
 }
 
 pub type Room {
@@ -38,7 +66,8 @@ pub type Room {
 
 fn Room.visit_tables(edit self, edit visitor: Visitor) {
   @hall.players.visit(edit visitor)
-  @hall.news.visit(edit visitor)
+  @hall.game.lines.visit(edit visitor)
+  @hall.talk.lines.visit(edit visitor)
 }
 
 pub fn new(seed: u64) -> SharedState<Room> {
@@ -147,7 +176,8 @@ pub fn Hall.leave(edit self, edit tx: Tx, player: Str) {
 pub fn Hall.who(self) -> Text { "At work: {@players.keys().sorted().join(", ")}." }
 
 pub fn Hall.say(edit self, edit tx: Tx, player: Str, message: Str) {
-  @announce(edit tx, "<{player}> {message}")
+  @talk.add(Line { number: @news_count(), text: "<{player}> {message}" })
+  tx.wake_all(news_added)
 }
 
 // The player gets a reply in place of this line, so it's neither sent to them nor counted as
@@ -159,31 +189,42 @@ fn Hall.tell_others(edit self, edit tx: Tx, player: Str, text: Str) {
   @skip_news(player)
 }
 
-fn Hall.skip_news(edit self, player: Str) { @players.put(player, Player { heard: @news_count }) }
+fn Hall.skip_news(edit self, player: Str) {
+  @players.put(player, Player { game_heard: @game.count, talk_heard: @talk.count })
+}
 
+// Adds a line to the game's news.
 fn Hall.announce(edit self, edit tx: Tx, text: Str) {
-  @news.push_back(text)
-  @news_count += 1
-  if @news.size() > max_news { @news.pop_front() }
+  @game.add(Line { number: @news_count(), text })
   tx.wake_all(news_added)
 }
 
-pub fn Hall.has_news_for(self, player: Str) -> Bool { @players.at(player).heard < @news_count }
+fn Hall.news_count(self) -> Int { @game.count + @talk.count }
 
-// Returns the lines that this player hasn't had yet.
+fn Hall.unheard_count(self, player: Str) -> Int {
+  reader = @players.at(player)
+  @news_count() - reader.game_heard - reader.talk_heard
+}
+
+pub fn Hall.has_news_for(self, player: Str) -> Bool { @unheard_count(player) > 0 }
+
+// Returns the lines that this player hasn't had yet, after a count of those that are gone.
 pub fn Hall.take_news(edit self, player: Str) -> Text {
-  unheard = @news_count - replace(edit @players.at_to_edit(player).heard, @news_count)
-  kept = @news.size()
+  unheard = @unheard_count(player)
+  if unheard == 0 { return "" }
+
+  reader = @players.at(player)
+  var lines = @game.lines_after(reader.game_heard) + @talk.lines_after(reader.talk_heard)
+  lines.sort_by_int(line => line.number)
+
+  missed = unheard - lines.size
   var text = ""
-  if unheard > kept {
-    text.add("* You missed {(unheard - kept).with_noun("line", "lines")}.\n")
+  if missed > 0 {
+    text.add("* You missed {missed.with_noun("line", "lines")}.\n")
   }
 
-  for index in max(kept - unheard, 0)..kept {
-    line = @news.get(index) else panic("the index is inside the queue")
-    text.add("{line}\n")
-  }
-
+  for line in lines { text.add("{line.text}\n") }
+  @skip_news(player)
   text
 }
 
