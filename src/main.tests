@@ -249,6 +249,28 @@ test "a newcomer has a minute to give a name" with scenarios {
   })
 }
 
+test "half a name holds a place for only a minute" with scenarios {
+  with_server(() => {
+    expect send("shy", "an").starts_with("Welcome")
+    wait(55s)
+    expect send("shy", "") == ""
+    wait(5s)
+    reply = write_bytes("shy", "", 1s)
+    expect reply.bytes() == "You took too long. Goodbye.\n" and reply.is_closed()
+  })
+}
+
+test "a name may come in pieces, and then a line may take over a minute" with scenarios {
+  with_server(() => {
+    _ = send("ann", "an")
+    wait(30s)
+    expect send("ann", "n\n").starts_with("Hello, ann.")
+    _ = send("ann", "wh")
+    wait(90s)
+    expect send("ann", "o\n").lines().last() == "At work: ann."
+  })
+}
+
 test "a player may watch for good, but has five minutes to finish a line" with scenarios {
   with_server(() => {
     join("ann")
