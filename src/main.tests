@@ -271,6 +271,41 @@ test "a name may come in pieces, and then a line may take over a minute" with sc
   })
 }
 
+// Things that a caller can send, which may or may not add up to a name.
+table Piece  | text: Str {
+  letters    | "bo"
+  web_verb   | "GET"
+  half_end   | "\r"
+  line_end   | "\n"
+  bad_name   | "no good\n"
+  taken_name | "ann\n"
+  run_on     | "bob\nwh"
+}
+
+type Pause = Int where 0 <= it <= 55  // in seconds
+
+test "whatever a caller has sent, silence ends it after a minute, unless they have a name" (
+  pieces: [(Pause, Piece); 3],
+) with scenarios {
+  with_slow_server(() => {
+    var typed = "", heard = send("caller", "")
+    for (pause, piece) in pieces {
+      wait(1s * pause)
+      typed.add(piece.text)
+      heard.add(send("caller", piece.text))
+    }
+
+    expect not heard.contains("Goodbye.")
+    is_named = heard.contains("Hello, ")
+    wait(if is_named { 290s } else { 55s })
+    expect not send("caller", "").contains("Goodbye.")
+
+    wait(if is_named { 10s } else { 5s })
+    is_watching = is_named and typed.ends_with("\n")
+    expect send("caller", "").ends_with("You took too long. Goodbye.\n") == not is_watching
+  })
+}
+
 test "a player may watch for good, but has five minutes to finish a line" with scenarios {
   with_server(() => {
     join("ann")
