@@ -28,7 +28,9 @@ pub fn handle_connection(edit connection: Connection) {
   claim never uses Room.tick  // No player sets off a shake.
 
   connection.send("Welcome to the Bead Sifting Works. What's your name?\n")
+  connection.read_timeout = options.idle_timeout  // Half a name buys no more time than none.
   visit = sign_in(edit connection)
+  connection.read_timeout = options.read_timeout
   connection.send(
     "Hello, {visit.player}. Type help to learn the trade, or look to see the machine.\n"
   )
