@@ -7,3 +7,11 @@ fn column_of(words: Str) -> Int {
 test "what fill does begins in the same column as the others" {
   expect column_of("hands over whole bins") == column_of(each("the whole machine", "leads through"))
 }
+
+test "every command's description begins in one column, in help and in its advice" {
+  entry = entries[each(0..entries.size)]
+  line = "  {entry.usage}".pad_end(column_of(entries[0].purpose)) + " {entry.purpose}"
+  expect column_of(entry.purpose) == column_of(entries[0].purpose)
+  expect text().lines().has(line)
+  expect advice(entry.usage.words().first()).lines().has(line)
+}
