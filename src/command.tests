@@ -52,7 +52,7 @@ test "a part that makes no sense is refused" {
 
 test "a command with the wrong words is explained" {
   expect parse("knock") fails Misread {
-    advice: "Try:\n  knock PART               frees the near fits that plug its holes",
+    advice: "Try:\n  knock PART                frees the near fits that plug its holes",
   }
 }
 

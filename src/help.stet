@@ -68,8 +68,10 @@ const first_steps = """
     connect hopper fine
   """
 
+const usage_width = entries.map(entry => entry.usage.size).max() else panic("there are commands")
+
 fn lines(shown: [Entry]) -> Text {
-  shown.map(entry => "  {entry.usage.pad_end(24)} {entry.purpose}").join("\n")
+  shown.map(entry => "  {entry.usage.pad_end(usage_width)} {entry.purpose}").join("\n")
 }
 
 pub fn text() -> Text { "{introduction}\n{lines(entries)}\n{prices}\n{first_steps}" }
