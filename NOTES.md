@@ -1,7 +1,7 @@
 # Notes
 
 ## Open questions about the spec
-- What should `fill` do with a bin that's named twice? The ticket for several bins doesn't say. Adding it up twice would let 32 red beads fill an order for 50, against rule 3, and the ticket lists no refusal for it. So it counts once, where it was first typed: `fill 1 b a b` is `fill 1 b a`, and `fill 1 a a` is `fill 1 a`, in its reply too.
+None.
 
 ## What must always hold
 1. No bead is duplicated or lost, even in a loop of chutes. Each one that was poured is in the machine, with a necklace maker or in the scrap.
@@ -34,6 +34,7 @@
 - `remove` sends a part's beads to the hopper, and to the scrap once that's full. Outlets that led to it then lead nowhere.
 - Three orders of different colors are open. Each lasts 300 to 449 shakes, and is replaced by the next shake once it's filled or has expired. It pays count × (purity − 40) / 10 coins into a common till, however many extra beads were in the bins. The till starts empty, and pays only for motors and bills.
 - `fill` takes one bin or more, and judges their beads as one lot. No bin has to meet the count or the purity by itself, an empty one may be named, and together they may hold more than 200 beads. The maker takes everything in them, and doesn't pick beads out by color. That isn't a tip, and adds nothing to the bill.
+- A bin that a `fill` names twice counts once, where it was first typed: `fill 1 b a b` is `fill 1 b a`, and `fill 1 a a` is `fill 1 a`, in its reply too.
 - `fill` is refused for an order that isn't open, the first name from the left that's unknown or isn't a bin, too few beads of the color, or too low a purity, in that order. Its reply and its one line of news list the bins in the order typed, as `a and b` or `c, a and b`.
 - Purity is shown rounded down.
 - A bead is dumped when it reaches the scrap by an outlet, a tip or a removal. Fresh beads that spill aren't dumped, even those that a motor brought.

@@ -11,7 +11,7 @@ Mixed glass beads pour into a hopper. Everyone connects sieves, slots, ramps, re
 
 Connect with `nc 127.0.0.1 9000` or telnet, give a name, and type `help`. `--seed` repeats the same deliveries and first orders, whatever the players do, and without it they're random. `--shake-ms` sets the time between shakes, which is 1000. There are no passwords, and nothing is saved.
 
-If you host a game, know that one person on the same machine or a private network can take all 200 places, and keep them by staying connected.
+If you host a game, know that one person on the same machine or a private network can take all 200 places, and keep them by staying connected. Anyone may also change any part, or take any name that's free, even that of a player who has just left.
 
 ## Playing
 With that seed, `orders` shows that order 1 wants 50 red beads at 85% purity, and `chart hopper thickness` shows that the red ones are the thickest. So:
