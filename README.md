@@ -66,7 +66,7 @@ Each delivery is a round, and `books` shows its profit and the best one to beat.
 ### Only tested
 The proofs start at a command that has been read, and stop before its reply is worded. They take it on trust that Stet's shared state makes one change at a time, undoes one that fails, and is set up with a function that leaves the works alone (`Room.visit_tables`, which is proved to). These are only tested:
 - Reading commands, and that each one that's read is passed on to the works.
-- The text of replies, inspections, charts, `books` and news, and that each player gets them in order.
+- The text of replies, inspections, charts, `books`, `help` and news, and that each player gets them in order.
 - That each line of news is sent once or counted once as missed, and that talk never pushes out the game's news. Random comings, goings, talk and changes are compared with inboxes that drop nothing.
 - That `chart` and `sample` mark and count just the old beads. Random play is compared with a twin machine whose beads are dyed by delivery.
 - That their advice to tip old beads away says that it adds to the bill. After random play, the advice is followed and the bills are compared.
