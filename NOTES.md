@@ -47,7 +47,7 @@ None.
 - `books` shows the current delivery, the last five that have ended, newest first, and the best profit of all that have ended. The earliest wins a tie, and that line is left out until one has ended.
 - Anyone may change any part. Everyone else hears of each change, but not of a refusal. Each player gets replies and news in the order that things happened.
 - Commands and names ignore case. A command with a tab or another control character is refused. A player's name is free again once they leave.
-- There's room for 32 parts, counting the hopper, and 200 players. A line of over 400 bytes ends its connection, and so does a minute's silence until a name has been accepted, even partway through a line. After that, only 5 minutes' silence partway through a line does. When the house is full, a newcomer takes the place of someone who has sent nothing at all for 5 seconds since connecting.
+- There's room for 32 parts, counting the hopper, and 200 players. A line of over 400 bytes ends its connection. Until a name has been accepted, so does a minute's silence, even partway through a line. A named player may be silent for good between lines, and for 5 minutes partway through one. When the house is full, a newcomer takes the place of someone who has sent nothing at all for 5 seconds since connecting.
 - One person on the same machine or a private network may take every place. An Internet address gets half of them, once the house is three quarters full.
 - Talk is the lines that `say` makes, one's own included, and it has no limit. All other news is the game's, including comings and goings.
 - A player who has fallen behind gets the newest 256 lines of talk that they haven't had, and the newest 256 of the game's, together in the order that they happened. One notice comes first, and counts the missed lines of both kinds. It counts just those that they'd have been sent had they kept up, so not their own changes, and with none there's no notice.
