@@ -162,11 +162,11 @@ test "whatever players do at once, each is told of it in the order that it happe
   })
 }
 
-// With this seed, order 1 is for 50 red at 85%, and the red beads are the thickest.
-fn sort_out_reds(player: Str, bin: Str) {
-  _ = send(player, "build bin {bin}\nbuild slot thin 3.0\nconnect thin through scrap\n")
-  _ = send(player, "connect thin over {bin}\nconnect hopper thin\n")
-  wait(60s)
+// ann builds the slot "thin", which leads the reds to a bin that's already there. With this seed,
+// they're the thickest beads, and order 1 is for 50 of them at 85%.
+fn lead_reds_to(bin: Str) {
+  expect_accepted(["build slot thin 3.0", "connect thin through scrap"])
+  expect_accepted(["connect thin over {bin}", "connect hopper thin"])
 }
 
 test "an order is refused until the beads meet it, and is then paid once" with scenarios {
@@ -176,7 +176,8 @@ test "an order is refused until the beads meet it, and is then paid once" with s
     expect send("ann", "fill 1 hopper\n") == "Orders are filled from bins, and hopper isn't one.\n"
     expect send("ann", "build bin reds\nfill 1 reds\n")
       .ends_with("has 0 red, and the order needs 50.\n")
-    sort_out_reds("ann", "reds")
+    lead_reds_to("reds")
+    wait(60s)
     expect send("ann", "fill 1 reds\n")
       == "You filled order 1 from reds. Bozena paid 225 coins, and the till has 225.\n"
     wait(60s)
@@ -189,7 +190,9 @@ test "enough beads of the right color don't fill an order if they're mixed with 
     with scenarios {
   with_server(() => {
     join("ann")
-    sort_out_reds("ann", "reds")
+    expect_accepted(["build bin reds"])
+    lead_reds_to("reds")
+    wait(60s)
     _ = send("ann", "connect thin through reds\n")
     wait(5s)
     expect send("ann", "fill 1 reds\n").ends_with("% red, and the order needs 85%.\n")
@@ -198,11 +201,14 @@ test "enough beads of the right color don't fill an order if they're mixed with 
 
 test "when players fill one order at once, only one bin is taken" with scenarios {
   with_server(() => {
-    for i in 0..2 {
-      join("p{i}")
-      sort_out_reds("p{i}", "bin{i}")
-    }
+    join("ann")
+    expect_accepted(["build bin bin0", "build bin bin1"])
+    lead_reds_to("bin0")
+    wait(60s)
+    _ = send("ann", "connect thin over bin1\n")
+    wait(60s)
 
+    for i in 0..2 { join("p{i}") }
     replies = simulate(only: [], () => tasks.map_index(2, i => send("p{i}", "fill 1 bin{i}\n")))
     expect replies.count(reply => reply.contains("You filled order 1")) == 1
     expect replies.count(reply => reply.contains("Order 1 isn't open.")) == 1
@@ -287,7 +293,7 @@ type Pause = Int where 0 <= it <= 55  // in seconds
 test "whatever a caller has sent, silence ends it after a minute, unless they have a name" (
   pieces: [(Pause, Piece); 3],
 ) with scenarios {
-  with_slow_server(() => {
+  with_ann_on_slow_server(() => {
     var typed = "", heard = send("caller", "")
     for (pause, piece) in pieces {
       wait(1s * pause)
@@ -345,8 +351,9 @@ test "a shutdown says goodbye, and doesn't wait for an idle player" with scenari
   })
 }
 
-// The server shakes once a minute, so that a test can type many lines between two shakes.
-fn with_slow_server(scenario: fn()) {
+// Signs ann in to a server that shakes once a minute, so that she can type many lines between two
+// shakes.
+fn with_ann_on_slow_server(scenario: fn()) {
   settings: List<Text> = ["--listen", "127.0.0.1:8090", "--seed", "1", "--shake-ms", "60000"]
   scenarios.run(main, settings: settings, () => {
     join("ann")
@@ -355,7 +362,7 @@ fn with_slow_server(scenario: fn()) {
 }
 
 // Sends each line as ann, and checks that it's carried out.
-fn carry_out(lines: [Str]) {
+fn expect_accepted(lines: [Str]) {
   for line in lines { expect send("ann", "{line}\n").starts_with("You ") }
 }
 
@@ -401,9 +408,9 @@ fn expect_keep_is_all_old() {
 }
 
 test "a bin's beads are old from the next delivery on, even back in the hopper" with scenarios {
-  with_slow_server(() => {
+  with_ann_on_slow_server(() => {
     wait_for_shake(40)
-    carry_out(["build bin keep", "tip hopper keep", "connect hopper scrap"])
+    expect_accepted(["build bin keep", "tip hopper keep", "connect hopper scrap"])
     wait_for_shake(599)
     chart = ask("chart keep thickness")
     expect count_letters(chart) == (100, 0) and has_no_warning(chart)
@@ -419,14 +426,14 @@ test "a bin's beads are old from the next delivery on, even back in the hopper" 
       expect_keep_is_all_old()
     }
 
-    carry_out(["tip hopper scrap", "remove keep"])
+    expect_accepted(["tip hopper scrap", "remove keep"])
     expect ask("chart hopper width")
       .ends_with(": 100 of 100. To clear them out: tip hopper scrap\n{cost_of_clearing}")
   })
 }
 
 test "the advice for an idle hopper's old beads says what it costs" with scenarios {
-  with_slow_server(() => {
+  with_ann_on_slow_server(() => {
     wait_for_shake(20)
     for reply in [ask("chart hopper width"), ask("sample hopper")] {
       expect has_no_warning(reply) and not reply.contains(cost_of_clearing)
@@ -445,22 +452,24 @@ test "the advice for an idle hopper's old beads says what it costs" with scenari
 }
 
 test "a warning counts just the old beads that are shown" with scenarios {
-  with_slow_server(() => {
+  with_ann_on_slow_server(() => {
     wait_for_shake(610)
-    carry_out(["build ramp r 50", "build bin mix", "tip hopper r", "tip r mix", "tip hopper scrap"])
+    expect_accepted([
+      "build ramp r 50", "build bin mix", "tip hopper r", "tip r mix", "tip hopper scrap",
+    ])
     wait_for_shake(620)
-    carry_out(["tip hopper mix"])
+    expect_accepted(["tip hopper mix"])
     chart = ask("chart mix length")
     expect count_letters(chart) == (60, 40) and chart.contains("delivery: 40 of 100.")
     sample = ask("sample mix")
     expect count_marks(sample) == 0 and has_no_warning(sample)
 
     wait_for_shake(626)
-    carry_out(["tip hopper mix"])
+    expect_accepted(["tip hopper mix"])
     expect ask("chart mix length").contains("delivery: 4 of 100.")
 
     wait_for_shake(627)
-    carry_out(["tip hopper mix"])
+    expect_accepted(["tip hopper mix"])
     expect has_no_warning(ask("chart mix length"))
     expect ask("inspect mix").starts_with("mix (bin) holds {40 + 17 * 6} beads.")
   })
@@ -468,21 +477,21 @@ test "a warning counts just the old beads that are shown" with scenarios {
 
 // Leaves the slot "thin" with plugs, and nothing more on its way there.
 fn clog_a_slot() {
-  carry_out(["build slot thin 3.3", "connect thin through scrap", "connect thin over scrap"])
-  carry_out(["connect hopper thin"])
+  expect_accepted(["build slot thin 3.3", "connect thin through scrap", "connect thin over scrap"])
+  expect_accepted(["connect hopper thin"])
   wait_for_shake(150)
-  carry_out(["connect hopper scrap"])
+  expect_accepted(["connect hopper scrap"])
 }
 
 test "plugs from an earlier delivery are old when they're knocked loose" with scenarios {
-  with_slow_server(() => {
+  with_ann_on_slow_server(() => {
     clog_a_slot()
     wait_for_shake(700)
     (inspection, plugs) = ask("inspect thin").cut_text(" holes are plugged, by:\n")
     expect inspection.contains("has a backlog of 0 beads")
     rows = (plugs else panic("it has no plugs")).lines()[1..].map(row => "{row}  old")
 
-    carry_out(["knock thin"])
+    expect_accepted(["knock thin"])
     expect ask("sample thin").lines()[1..].join("\n") == """
       {rows.join("\n")}
       Rows marked old are from an earlier delivery: {rows.size} of {rows.size}. To clear them out: tip thin scrap
@@ -492,7 +501,7 @@ test "plugs from an earlier delivery are old when they're knocked loose" with sc
 }
 
 test "a visitor who changes nothing leaves a slot's plugs where they were" with scenarios {
-  with_slow_server(() => {
+  with_ann_on_slow_server(() => {
     clog_a_slot()
     wait_for_shake(200)
     before = ask("inspect thin")
@@ -543,9 +552,9 @@ fn survey() -> Text {
 test "nobody changes the works by coming, going, talking, asking or being refused" (
   doings: [Doing; 8],
 ) with scenarios {
-  with_slow_server(() => {
-    carry_out(["build slot thin 3.3", "build bin jar", "connect hopper thin"])
-    carry_out(["connect thin through jar", "connect thin over scrap"])
+  with_ann_on_slow_server(() => {
+    expect_accepted(["build slot thin 3.3", "build bin jar", "connect hopper thin"])
+    expect_accepted(["connect thin through jar", "connect thin over scrap"])
     wait_for_shake(20)
     before = survey()
     expect before.contains("holes are plugged")
@@ -577,13 +586,13 @@ fn closing_line(delivery: Int) -> Text {
 }
 
 test "spills and empty tips cost nothing, and a loss can be the best so far" with scenarios {
-  with_slow_server(() => {
+  with_ann_on_slow_server(() => {
     wait_for_shake(40)
     expect ask("look").ends_with(" + 140 scrapped")
     expect ask("books")
       == "Delivery 1 so far: earned 0, motors 0, dumped 0, tips 0, bill 0, profit 0."
     expect ask("motor hopper") == "That motor costs 500 coins, and the till has 0."
-    carry_out(["tip hopper scrap", "tip hopper scrap"])
+    expect_accepted(["tip hopper scrap", "tip hopper scrap"])
     expect ask("books").ends_with("dumped 200, tips 1, bill 55, profit -55.")
 
     expect closing_line(1)
@@ -598,14 +607,14 @@ test "spills and empty tips cost nothing, and a loss can be the best so far" wit
 
 // Sorts the reds out with the slot "thin", and sells them at shake 60.
 fn earn_225_coins() {
-  carry_out(["build slot thin 3.0", "build bin reds", "connect thin through scrap"])
-  carry_out(["connect thin over reds", "connect hopper thin"])
+  expect_accepted(["build bin reds"])
+  lead_reds_to("reds")
   wait_for_shake(60)
   expect ask("fill 1 reds").ends_with("the till has 225.")
 }
 
 test "the books show what an order paid, and what an outlet dumped" with scenarios {
-  with_slow_server(() => {
+  with_ann_on_slow_server(() => {
     earn_225_coins()
     expect ask("books")
       == "Delivery 1 so far: earned 225, motors 0, dumped 364, tips 0, bill 91, profit 134."
@@ -613,16 +622,16 @@ test "the books show what an order paid, and what an outlet dumped" with scenari
 }
 
 test "a motor runs to the end of its delivery, whose profit stays the one to beat" with scenarios {
-  with_slow_server(() => {
+  with_ann_on_slow_server(() => {
     earn_225_coins()
     expect ask("motor reds") == "A bin can't take a motor."
     expect ask("motor x") == "There's no part named x."
-    carry_out(["remove thin", "build ramp r 1", "connect r roll reds"])
+    expect_accepted(["remove thin", "build ramp r 1", "connect r roll reds"])
 
     wait_for_shake(70)
     expect ask("tip hopper r").starts_with("You tipped 40 beads")
     expect ask("motor r") == "You hired a motor for r, for 100 coins. The till has 125."
-    carry_out(["set r 2"])
+    expect_accepted(["set r 2"])
     expect ask("motor r") == "r already has a motor."
     expect ask("motor hopper") == "That motor costs 500 coins, and the till has 125."
     expect ask("inspect r").contains("handles 8 a shake")
@@ -633,7 +642,7 @@ test "a motor runs to the end of its delivery, whose profit stays the one to bea
 
     wait_for_shake(599)
     expect ask("inspect reds").contains("holds 40 beads")
-    carry_out(["tip hopper r"])
+    expect_accepted(["tip hopper r"])
     first = "Delivery 1: earned 225, motors 100, dumped 364, tips 2, bill 101, profit 24."
     expect closing_line(1) == "* {first} The till paid 101 and has 24."
     expect ask("inspect reds").contains("holds 48 beads")
@@ -642,7 +651,7 @@ test "a motor runs to the end of its delivery, whose profit stays the one to bea
     expect ask("inspect reds").contains("holds 52 beads")
 
     wait_for_shake(602)
-    carry_out(["tip hopper scrap"])
+    expect_accepted(["tip hopper scrap"])
     expect ask("books") == """
       Delivery 2 so far: earned 0, motors 0, dumped 178, tips 1, bill 49, profit -49.
       {first}
@@ -658,11 +667,11 @@ test "a motor runs to the end of its delivery, whose profit stays the one to bea
 }
 
 test "a motor goes with its part, and the till pays what it can of the bill" with scenarios {
-  with_slow_server(() => {
+  with_ann_on_slow_server(() => {
     earn_225_coins()
-    carry_out(["motor thin", "remove thin", "build chute thin"])
+    expect_accepted(["motor thin", "remove thin", "build chute thin"])
     expect ask("inspect thin").contains("handles 4 a shake")
-    carry_out(["motor thin"])
+    expect_accepted(["motor thin"])
     expect ask("inspect thin").contains("handles 8 a shake")
     expect ask("motor thin") == "thin already has a motor."
     expect closing_line(1)
@@ -673,9 +682,9 @@ test "a motor goes with its part, and the till pays what it can of the bill" wit
 test "when players hire motors at once, each is paid for once, while the coins last"
     with scenarios {
   (part_count, hired) = each((1, 1), (3, 2))
-  with_slow_server(() => {
+  with_ann_on_slow_server(() => {
     earn_225_coins()
-    carry_out(["build chute c0", "build chute c1", "build chute c2"])
+    expect_accepted(["build chute c0", "build chute c1", "build chute c2"])
     for i in 0..3 { join("p{i}") }
     replies =
       simulate(only: [], () => tasks.map_index(3, i => send("p{i}", "motor c{i % part_count}\n")))
@@ -689,10 +698,10 @@ test "when players hire motors at once, each is paid for once, while the coins l
 
 // Sorts the reds into the bin "a" for 20 shakes, and then into "b". The bin "c" stays empty.
 fn spread_reds_until(shake: Int) {
-  carry_out(["build slot thin 3.0", "build bin a", "build bin b", "build bin c"])
-  carry_out(["connect thin through scrap", "connect thin over a", "connect hopper thin"])
+  expect_accepted(["build bin a", "build bin b", "build bin c"])
+  lead_reds_to("a")
   wait_for_shake(20)
-  carry_out(["connect thin over b"])
+  expect_accepted(["connect thin over b"])
   wait_for_shake(shake)
 }
 
@@ -706,7 +715,7 @@ fn bin_loads() -> List<Int> {
 const paid = "Bozena paid 225 coins, and the till has 225."
 
 test "bins that have too few beads between them keep them all" with scenarios {
-  with_slow_server(() => {
+  with_ann_on_slow_server(() => {
     spread_reds_until(25)
     expect ask("fill 1 a b") == "Those bins have 40 red, and the order needs 50."
     expect bin_loads() == [37, 8, 0]
@@ -714,7 +723,7 @@ test "bins that have too few beads between them keep them all" with scenarios {
 }
 
 test "two bins fill an order with no tip, and the others hear of it in one line" with scenarios {
-  with_slow_server(() => {
+  with_ann_on_slow_server(() => {
     spread_reds_until(60)
     join("bob")
     expect send("ann", "") == "* bob comes in.\n"
@@ -729,7 +738,7 @@ test "two bins fill an order with no tip, and the others hear of it in one line"
 }
 
 test "an impure bin is taken too, if the whole lot is pure enough" with scenarios {
-  with_slow_server(() => {
+  with_ann_on_slow_server(() => {
     spread_reds_until(60)
     expect ask("tip hopper c") == "You tipped 6 beads from hopper into c."
     expect ask("fill 1 c a b") == "You filled order 1 from c, a and b. {paid}"
@@ -738,9 +747,9 @@ test "an impure bin is taken too, if the whole lot is pure enough" with scenario
 }
 
 test "a bin that spoils the lot can be left out, and keeps its beads" with scenarios {
-  with_slow_server(() => {
+  with_ann_on_slow_server(() => {
     spread_reds_until(60)
-    carry_out(["tip hopper c", "tip thin c"])
+    expect_accepted(["tip hopper c", "tip thin c"])
     expect ask("fill 1 a b c") == "Those bins are 81% red, and the order needs 85%."
     expect ask("fill 1 b c") == "Those bins have 46 red, and the order needs 50."
     expect bin_loads() == [37, 47, 12]
@@ -750,7 +759,7 @@ test "a bin that spoils the lot can be left out, and keeps its beads" with scena
 }
 
 test "a fill is refused for its order first, and then for its first bad name" with scenarios {
-  with_slow_server(() => {
+  with_ann_on_slow_server(() => {
     spread_reds_until(60)
     expect ask("fill 9 a x") == "Order 9 isn't open."
     expect ask("fill 1 a b x thin") == "There's no part named x."
@@ -760,7 +769,7 @@ test "a fill is refused for its order first, and then for its first bad name" wi
 }
 
 test "an empty bin may be named, in any case" with scenarios {
-  with_slow_server(() => {
+  with_ann_on_slow_server(() => {
     spread_reds_until(60)
     expect ask("FILL 1 A C B") == "You filled order 1 from a, c and b. {paid}"
     expect ask("fill 1 a b") == "Order 1 isn't open."
@@ -768,10 +777,10 @@ test "an empty bin may be named, in any case" with scenarios {
 }
 
 test "a bin that's named twice counts once" with scenarios {
-  with_slow_server(() => {
+  with_ann_on_slow_server(() => {
     spread_reds_until(60)
     expect ask("fill 1 a A") == "That bin has 32 red, and the order needs 50."
-    carry_out(["tip hopper c", "tip thin c"])
+    expect_accepted(["tip hopper c", "tip thin c"])
     expect ask("fill 1 a b c b a b") == "Those bins are 81% red, and the order needs 85%."
     expect ask("fill 1 b a b") == "You filled order 1 from b and a. {paid}"
     expect ask("look").ends_with("460 poured = 12 in the works + 84 sold + 364 scrapped")
@@ -780,7 +789,7 @@ test "a bin that's named twice counts once" with scenarios {
 
 test "when players fill from the same bins and tip one at once, it's all of them or none"
     with scenarios {
-  with_slow_server(() => {
+  with_ann_on_slow_server(() => {
     spread_reds_until(60)
     for i in 0..3 { join("p{i}") }
     lines = ["fill 1 a b", "fill 1 b c a", "tip b scrap"]
@@ -799,7 +808,7 @@ test "when players fill from the same bins and tip one at once, it's all of them
 // ann repeats a line without reading, until her replies are held up. Only then does bob join and
 // send his lines. Returns all the news that she gets when she reads again.
 fn news_after_holdup(line: Str, bobs_lines: Str) -> List<Text> {
-  carry_out(["build sieve f 3"])
+  expect_accepted(["build sieve f 3"])
   reply = ask(line)
   line_count = 140_000 / reply.size  // That's more than her socket and the server's buffer hold.
   unread = write_bytes("ann", "{line}\n".repeat(line_count), 0s)
@@ -817,7 +826,7 @@ const bobs_knock: Text = "* bob knocked 0 beads loose from f."
 
 test "a player who is 256 lines behind has missed nothing" with scenarios {
   line = each("knock f", "look f")
-  with_slow_server(() => {
+  with_ann_on_slow_server(() => {
     expect news_after_holdup(line, "knock f\n".repeat(255))
       == ["* bob comes in."] + List.filled(255, bobs_knock)
   })
@@ -825,7 +834,7 @@ test "a player who is 256 lines behind has missed nothing" with scenarios {
 
 test "a player's own change isn't among the lines that they missed" with scenarios {
   line = each("knock f", "look f")
-  with_slow_server(() => {
+  with_ann_on_slow_server(() => {
     expect news_after_holdup(line, "knock f\n".repeat(299))
       == ["* You missed 44 lines."] + List.filled(256, bobs_knock)
   })
@@ -833,7 +842,7 @@ test "a player's own change isn't among the lines that they missed" with scenari
 
 test "talk doesn't push the game's news out of reach" with scenarios {
   line = each("knock f", "look f")
-  with_slow_server(() => {
+  with_ann_on_slow_server(() => {
     remarks = List.filled_by(300, n => "say {n + 1}\n").join("")
     expect news_after_holdup(line, "set f 3.5\n{remarks}")
       == ["* You missed 44 lines.", "* bob comes in.", "* bob set f to sieve 3.5."]
@@ -843,7 +852,7 @@ test "talk doesn't push the game's news out of reach" with scenarios {
 
 test "a player who falls behind on talk and on the game gets both, in order" with scenarios {
   line = each("knock f", "look f")
-  with_slow_server(() => {
+  with_ann_on_slow_server(() => {
     var expected: List<Text> = ["* You missed 89 lines."]
     for n in 45..=300 { expected.append(["<bob> {n}", bobs_knock]) }
     expect news_after_holdup(line, List.filled_by(300, n => "say {n + 1}\nknock f\n").join(""))
