@@ -2,18 +2,9 @@
 // race can be repeated.
 import tasks
 import server/scenarios { checkpoint, close, send_sigterm, wait, write_bytes }
-
-fn with_server(scenario: fn()) {
-  scenarios.run(main, settings: ["--listen", "127.0.0.1:8090", "--seed", "1"], scenario)
-}
-
-// Sends text on the named connection, which stays open, and returns what arrives within a second.
-fn send(connection: Str, text: Str) -> Text {
-  write_bytes(connection, text, 1s).bytes().utf8_lossy()
-}
-
-fn join(player: Str) {
-  expect send(player, "{player}\n").contains("Hello, {player}.")
+import ./scenes/helpers {
+  ask, expect_accepted, join, lead_reds_to, send, wait_for_shake, with_ann_on_slow_server,
+  with_server,
 }
 
 test "a name has to be plain and free, and leaving frees it" with scenarios {
@@ -160,13 +151,6 @@ test "whatever players do at once, each is told of it in the order that it happe
       check_story(story)
     }
   })
-}
-
-// ann builds the slot "thin", which leads the reds to a bin that's already there. With this seed,
-// they're the thickest beads, and order 1 is for 50 of them at 85%.
-fn lead_reds_to(bin: Str) {
-  expect_accepted(["build slot thin 3.0", "connect thin through scrap"])
-  expect_accepted(["connect thin over {bin}", "connect hopper thin"])
 }
 
 test "an order is refused until the beads meet it, and is then paid once" with scenarios {
@@ -349,35 +333,6 @@ test "a shutdown says goodbye, and doesn't wait for an idle player" with scenari
     expect elapsed_ms < 3000
     expect send("ann", "") == "The works are closing. Goodbye.\n"
   })
-}
-
-// Signs ann in to a server that shakes once a minute, so that she can type many lines between two
-// shakes.
-fn with_ann_on_slow_server(scenario: fn()) {
-  settings: List<Text> = ["--listen", "127.0.0.1:8090", "--seed", "1", "--shake-ms", "60000"]
-  scenarios.run(main, settings: settings, () => {
-    join("ann")
-    scenario()
-  })
-}
-
-// Sends each line as ann, and checks that it's carried out.
-fn expect_accepted(lines: [Str]) {
-  for line in lines { expect send("ann", "{line}\n").starts_with("You ") }
-}
-
-fn ask(line: Str) -> Text { send("ann", "{line}\n").trim_end() }
-
-fn shakes_so_far() -> Int {
-  poured = ask("look").lines().last()?.cut(' ').0.to_int() else panic("there are no totals")
-  (poured - 100) / 6
-}
-
-// Waits until that shake has passed, and skips ann's news.
-fn wait_for_shake(number: Int) {
-  shake_count = number - shakes_so_far()
-  if shake_count > 0 { wait(1m * shake_count, jumps: shake_count) }
-  expect shakes_so_far() == number
 }
 
 // Returns how many capitals a chart's bars have, and how many small letters.
