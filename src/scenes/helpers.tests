@@ -52,3 +52,11 @@ pub fn lead_reds_to(bin: Str) {
   expect_accepted(["build slot thin 3.0", "connect thin through scrap"])
   expect_accepted(["connect thin over {bin}", "connect hopper thin"])
 }
+
+// Leaves the slot "thin" with plugs, and nothing more on its way there.
+pub fn clog_a_slot() {
+  expect_accepted(["build slot thin 3.3", "connect thin through scrap", "connect thin over scrap"])
+  expect_accepted(["connect hopper thin"])
+  wait_for_shake(150)
+  expect_accepted(["connect hopper scrap"])
+}
