@@ -39,6 +39,15 @@ fn shakes_so_far() -> Int {
   (poured - 100) / 6
 }
 
+// Waits until that shake has passed, and returns the news that ann gets meanwhile.
+pub fn news_until_shake(number: Int) -> List<Text> {
+  shake_count = number - shakes_so_far()
+  wait(1m * shake_count, jumps: shake_count)
+  news = send("ann", "")
+  expect shakes_so_far() == number
+  news.lines().map(line => "{line}")
+}
+
 // Waits until that shake has passed, and skips ann's news.
 pub fn wait_for_shake(number: Int) {
   shake_count = number - shakes_so_far()

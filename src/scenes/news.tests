@@ -1,7 +1,10 @@
 // What players hear, in what order, and what they miss when they fall behind.
 import tasks
 import server/scenarios { close, wait, write_bytes }
-import ./helpers { ask, expect_accepted, join, send, with_ann_on_slow_server, with_server }
+import ./helpers {
+  ask, expect_accepted, join, news_until_shake, send, wait_for_shake, with_ann_on_slow_server,
+  with_server,
+}
 
 test "players hear each other, and who comes and goes" with scenarios {
   with_server(() => {
@@ -15,13 +18,65 @@ test "players hear each other, and who comes and goes" with scenarios {
   })
 }
 
+const spilling: Text = "* The hopper is full, and fresh beads are spilling into the scrap."
+
 test "the hopper fills by itself, and players hear when it spills" with scenarios {
   with_server(() => {
     join("ann")
     expect send("ann", "look\n").contains("100/200  out > NOWHERE")
     wait(20s)
-    expect send("ann", "") == "* The hopper is full, and fresh beads are spilling into the scrap.\n"
+    expect send("ann", "") == "{spilling}\n"
     expect send("ann", "look\n").contains(" = 200 in the works + ")
+  })
+}
+
+test "a delivery's account comes first, then the next delivery, and then its spill" with scenarios {
+  with_ann_on_slow_server(() => {
+    wait_for_shake(566)
+    expect_accepted(["tip hopper scrap"])
+    wait_for_shake(599)
+    expect news_until_shake(600) == [
+      "* Delivery 1: earned 0, motors 0, dumped 200, tips 1, bill 55, profit -55. The till paid 0 and has 0.",
+      "* Delivery 2 starts to pour, with new shapes for every color.",
+      spilling,
+    ]
+  })
+}
+
+fn scrapped_so_far() -> Int {
+  words = ask("look").words().map(word => "{word}")
+  words[words.size - 2].to_int() else panic("there are no totals")
+}
+
+test "a spill is only news when it's over 30 shakes since the last" with scenarios {
+  (kept_at, kept, next_spill, is_news) = each((4, 24, 70, false), (3, 18, 71, true))
+  with_ann_on_slow_server(() => {
+    expect_accepted(["build bin keep", "tip hopper scrap"])
+    wait_for_shake(kept_at)
+    expect ask("tip hopper keep") == "You tipped {kept} beads from hopper into keep."
+
+    wait_for_shake(39)
+    scrapped_at_39 = scrapped_so_far()
+    wait_for_shake(40)
+    expect scrapped_so_far() > scrapped_at_39
+    expect_accepted(["tip hopper scrap", "tip keep hopper"])
+
+    scrapped = scrapped_so_far()
+    expect news_until_shake(next_spill - 1).is_empty() and scrapped_so_far() == scrapped
+    expect news_until_shake(next_spill) == if is_news { [spilling] } else { [] }
+    expect scrapped_so_far() == scrapped + 4
+    expect news_until_shake(80).is_empty()
+  })
+}
+
+test "lines that come in one go are answered and heard in order, up to quit" with scenarios {
+  with_ann_on_slow_server(() => {
+    join("bob")
+    expect send("ann", "") == "* bob comes in.\n"
+    expect send("ann", "say one\nbuild bin jar\nsay two\nquit\nremove jar\n")
+      == "<ann> one\nYou built jar (bin).\n<ann> two\nGoodbye.\n"
+    expect send("bob", "") == "<ann> one\n* ann built jar (bin).\n<ann> two\n* ann leaves.\n"
+    expect send("bob", "inspect jar\n") == "jar (bin) holds 0 beads.\n"
   })
 }
 

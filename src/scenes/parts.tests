@@ -41,6 +41,29 @@ test "players work on one machine, and hear what the others do" with scenarios {
   })
 }
 
+test "each refusal gives its own reason, and only to the player who asked" with scenarios {
+  with_ann_on_slow_server(() => {
+    expect_accepted(["build bin jar", "build ramp r 50"])
+    join("bob")
+    expect send("ann", "") == "* bob comes in.\n"
+    expect ask("set jar 3") == "A bin has no setting."
+    expect ask("set r 4.5") == "A ramp needs a roundness from 1 to 100."
+    expect ask("set x wide") == "There's no part named x."
+    expect ask("tip scrap jar") == "There's no part named scrap."
+    expect ask("fill -1 x") == "Order -1 isn't open."
+    expect ask("set r 70%") == "You set r to ramp 70%."
+    expect send("bob", "") == "* ann set r to ramp 70%.\n"
+  })
+}
+
+test "a new part doesn't inherit the connections to one of its name" with scenarios {
+  with_ann_on_slow_server(() => {
+    expect_accepted(["build bin jar", "connect hopper jar", "remove jar", "build bin jar"])
+    expect ask("look").lines()[1].starts_with("  hopper ")
+    expect ask("look").lines()[1].ends_with("out > NOWHERE")
+  })
+}
+
 test "when players tip the same bin at once, only one of them gets its beads" with scenarios {
   with_server(() => {
     for i in 0..3 { join("p{i}") }
