@@ -11,9 +11,10 @@ import ./device { Device, Luck, Outlet, admits, hole_count, kind_name, may_leave
 import ./ledger { Ledger }
 import ./name { Name }
 import ./order { Order }
+import ./refusal { Refusal }
 
 pub const hopper = "hopper"
-pub const max_parts = 32
+const max_parts = 32
 
 pub type Target = part(name: Text) | scrap
 
@@ -40,21 +41,6 @@ pub fn Part.pace(self) -> Int {
 pub spec fn Part.copies_of(self, bead: Bead) -> Int {
   @backlog.count_of(bead) + @plugs.count_of(bead)
 }
-
-pub type Refusal =
-  | no_such_part(name: Text)
-  | name_taken(name: Text)
-  | too_many_parts
-  | no_such_outlet(name: Text, outlets: List<Outlet>)
-  | uphill
-  | hopper_is_fixed
-  | not_adjustable(name: Text)
-  | no_holes(name: Text)
-  | same_part
-  | not_a_bin(name: Text)
-  | bin_takes_no_motor
-  | already_has_motor(name: Text)
-  | too_few_coins(price: Int, till: Int)
 
 pub type Machine { pub readonly parts: Map<Text, Part>, pub readonly ledger: Ledger = Ledger() }
   // No bead is duplicated or lost: each one that came in is in one part, or has left, once.
@@ -108,7 +94,7 @@ pub fn Machine.build(edit self, name: Name, device: Device) fails Refusal {
   claim if succeeds { @has_fitted(old self, name, device) }
 
   if @parts.has(name) { fail Refusal.name_taken(name) }
-  if @parts.size >= max_parts { fail Refusal.too_many_parts }
+  if @parts.size >= max_parts { fail Refusal.too_many_parts(max_parts) }
   @parts[name] = Part { device }
 }
 

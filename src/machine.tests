@@ -30,7 +30,7 @@ test "a part needs a free name and room on the floor" {
   var machine = Machine()
   expect machine.build("hopper", :bin) fails :name_taken("hopper")
   for n in 1..max_parts { machine.build(Name("bin{n}"), :bin) }
-  expect machine.build("last", :bin) fails :too_many_parts
+  expect machine.build("last", :bin) fails :too_many_parts(32)
 }
 
 test "a connection needs both parts, and an outlet of the right kind" {

@@ -3,10 +3,11 @@ import ./bead { Bead }
 import ./command { Action, Question }
 import ./device { kind_name }
 import ./help
-import ./machine { Machine, Refusal, max_parts }
+import ./machine { Machine }
+import ./refusal { Refusal }
 import ./study
 import ./view { device_text, target_text }
-import ./workshop { UnmetOrder, Workshop }
+import ./workshop { Workshop }
 
 // Whether all plugs are where they were, but for those of a part that was knocked, set or removed.
 pub spec fn keeps_plugs(before: Workshop, action: Action, after: Workshop) -> Bool {
@@ -169,38 +170,4 @@ fn listed(names: [Text]) -> Text {
   if names.size <= 2 { return names.join(" and ") }
   last = names.size - 1
   "{names[..last].join(", ")} and {names[last]}"
-}
-
-pub fn refusal_text(refusal: Refusal) -> Text {
-  match refusal {
-    :no_such_part(name) => "There's no part named {name}."
-    :name_taken(name) => "There's already a part named {name}."
-    :too_many_parts => "The floor only has room for {max_parts} parts. Remove one first."
-    :no_such_outlet(name, outlets) if outlets.is_empty() =>
-      "{name} has no outlet, but you can tip it."
-    :no_such_outlet(name, outlets) =>
-      "Say which outlet of {name}: {outlets.map(outlet => "{outlet}").join(" or ")}."
-    :uphill => "Beads don't fall uphill. It takes a chute to feed the hopper or close a loop."
-    :hopper_is_fixed => "The hopper is bolted down."
-    :not_adjustable(name) => "{name} can't be set that way."
-    :no_holes(name) => "{name} has no holes to plug."
-    :same_part => "You can't tip a part into itself."
-    :not_a_bin(name) => "Orders are filled from bins, and {name} isn't one."
-    :bin_takes_no_motor => "A bin can't take a motor."
-    :already_has_motor(name) => "{name} already has a motor."
-    :too_few_coins(price, till) => "That motor costs {price} coins, and the till has {till}."
-  }
-}
-
-pub fn shortfall_text(unmet: UnmetOrder) -> Text {
-  (bins_have, bins_are) = if unmet.bin_count == 1 {
-    ("That bin has", "That bin is")
-  } else {
-    ("Those bins have", "Those bins are")
-  }
-
-  match unmet.shortfall {
-    :too_few(color, found, needed) => "{bins_have} {found} {color}, and the order needs {needed}."
-    :impure(color, found, needed) => "{bins_are} {found}% {color}, and the order needs {needed}%."
-  }
 }

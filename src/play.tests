@@ -159,8 +159,6 @@ test "a tip and a removal say how many beads went where" {
   expect answer(workshop, :books).ends_with("dumped 32, tips 1, bill 13, profit -13.")
 }
 
-expect refusal_text(:no_such_outlet("jar", [])) == "jar has no outlet, but you can tip it."
-
 test "only knock, set and remove free a part's plugs" {
   var workshop = clogged_workshop()
   plugs = copy workshop.machine.parts["a"].plugs
@@ -275,10 +273,10 @@ fn workshop_with_bins(bins: [(Str, Int, Int)]) -> Workshop {
 
 test "bins meet an order together, though none does alone" {
   var workshop = workshop_with_bins([("few", 10, 0), ("mixed", 41, 9), ("spare", 0, 1)])
-  expect act(edit workshop, :fill(1, Set.of(["few", "mixed", "spare"]))) fails UnmetOrder {
-    shortfall: :impure(:red, 83, 85),
-    bin_count: 3,
-  }
+  expect act(edit workshop, :fill(1, Set.of(["few", "mixed", "spare"]))) fails Refusal.unmet_order(
+    :impure(:red, 83, 85),
+    3,
+  )
 
   expect act(edit workshop, :fill(1, Set.of(["mixed", "few"])))  // That's exactly 85%.
     == "filled order 1 from mixed and few. Bozena paid 225 coins, and the till has 225."
@@ -324,13 +322,7 @@ test "whichever bins are named, a fill agrees with plain sums and touches no oth
   var workshop = workshop_with_bins(bins)
   before = copy workshop.machine.parts
   var refusal: Text? = none
-  _ = act(edit workshop, action) catch e {
-    refusal = match e {
-      Refusal(why) => refusal_text(why)
-      UnmetOrder(unmet) => shortfall_text(unmet)
-      else => panic("the order is open")
-    }
-  }
+  _ = act(edit workshop, action) catch Refusal(why) { refusal = why.text() }
 
   expect refusal == plain_refusal(bins, typed)
   taken = bins.filter(bin => refusal is none and typed.has(bin.0))
@@ -340,13 +332,6 @@ test "whichever bins are named, a fill agrees with plain sums and touches no oth
     is_taken = taken.any(bin => bin.0 == name)
     expect workshop.machine.parts[name] == if is_taken { Part { device: :bin } } else { part }
   }
-}
-
-test shortfall_text {
-  UnmetOrder { shortfall: :too_few(:red, 0, 50), bin_count: 1 } => "That bin has 0 red, and the order needs 50."
-  UnmetOrder { shortfall: :too_few(:red, 0, 50), bin_count: 2 } => "Those bins have 0 red, and the order needs 50."
-  UnmetOrder { shortfall: :impure(:red, 7, 60), bin_count: 1 }  => "That bin is 7% red, and the order needs 60%."
-  UnmetOrder { shortfall: :impure(:red, 7, 60), bin_count: 2 }  => "Those bins are 7% red, and the order needs 60%."
 }
 
 // One stage of a line: its device, and the outlet that the wanted beads take.

@@ -4,11 +4,10 @@ import shared_state
 import tasks
 import server/listener { Connection }
 import ./command { Misread }
-import ./machine { Refusal }
 import ./name { Name }
 import ./play
+import ./refusal { Refusal }
 import ./room { Room, Shared, news_added }
-import ./workshop { NoSuchOrder, UnmetOrder }
 
 const max_line_size = 400
 
@@ -54,9 +53,7 @@ fn serve_line(edit connection: Connection, player: Str) -> Bool {
   reply = respond(player, line) catch e {
     match e {
       Misread(misread) => Reply.text(misread.advice)
-      Refusal(refusal) => Reply.text(play.refusal_text(refusal))
-      UnmetOrder(unmet) => Reply.text(play.shortfall_text(unmet))
-      NoSuchOrder(missing) => Reply.text("Order {missing.number} isn't open.")
+      Refusal(refusal) => Reply.text(refusal.text())
     }
   }
 

@@ -2,8 +2,9 @@
 import ./bead { Bead, Color, millimeters }
 import ./books { Account, Books }
 import ./device { Device, Outlet, hole_count, kind_name }
-import ./machine { Machine, Part, Refusal, Target }
+import ./machine { Machine, Part, Target }
 import ./order { Order }
+import ./refusal { Refusal }
 import ./study
 import ./workshop { Event, Workshop }
 

@@ -4,8 +4,9 @@ import ./bead { Bead }
 import ./books { Books, Closing }
 import ./delivery { Delivery }
 import ./device { hole_count }
-import ./machine { Machine, Refusal, Salvage, Target, hopper }
-import ./order { Board, Order, Shortfall }
+import ./machine { Machine, Salvage, Target, hopper }
+import ./order { Board, Order }
+import ./refusal { Refusal }
 
 const first_load = 100  // So there's something to study at once.
 const beads_per_shake = 6
@@ -250,13 +251,8 @@ pub spec fn Workshop.has_filled(self, before: Workshop, number: Int, bins: Set<T
     }
 }
 
-pub data NoSuchOrder { number: Int }
-
-pub data UnmetOrder { shortfall: Shortfall, bin_count: Int }
-
 // Fills an order with everything in the bins, since nobody can pick the right color out of them.
-pub fn Workshop.fill(edit self, number: Int, bins: Set<Text>) -> Order
-    fails NoSuchOrder | Refusal | UnmetOrder {
+pub fn Workshop.fill(edit self, number: Int, bins: Set<Text>) -> Order fails Refusal {
   // It works exactly when the order is open, and the beads in the bins meet it.
   claim succeeds == (old self).can_fill(number, bins)
 
@@ -270,9 +266,9 @@ pub fn Workshop.fill(edit self, number: Int, bins: Set<Text>) -> Order
     )
   }
 
-  order = copy (@board.orders.get(number) else fail NoSuchOrder { number })
+  order = copy (@board.orders.get(number) else fail Refusal.no_such_order(number))
   if order.shortfall(@machine.gather(bins)) is some(shortfall) {
-    fail UnmetOrder { shortfall, bin_count: bins.size }
+    fail Refusal.unmet_order(shortfall, bins.size)
   }
 
   @machine.sell(bins, order)
