@@ -5,15 +5,15 @@ import tasks
 import server/listener
 import ./play
 import ./room { Room, Shared }
-import ./talk
+import ./session
 import ./workshop { Workshop }
 
 // There are just four ways to the shared state, and each claims what it does to the workshop.
 claim never uses Shared except [room.peek, room.change_hall, room.carry_out, room.shake]
 
 // Nothing acts on the workshop but a player's line, and nothing shakes it but the clock.
-claim never uses Room.act except [talk.respond]
-claim never uses talk.respond except [talk.serve_line]
+claim never uses Room.act except [session.respond]
+claim never uses session.respond except [session.serve_line]
 claim never uses Room.tick except [room.keep_shaking]
 
 // Nothing goes around those two, or swaps the workshop for a new one.
@@ -38,10 +38,10 @@ fn main() {
     has_listened = listener.serve(
       address.host,
       address.port,
-      talk.options,
+      session.options,
       port => Console.line("listening on {address.line_with_port(port)}"),
-      connection => talk.handle_connection(edit connection),
-      talk.send_goodbye,
+      connection => session.handle_connection(edit connection),
+      session.send_goodbye,
       background: () => room.keep_shaking(Duration.from_ms(shake_ms)),
     )
     if not has_listened { tasks.quit(1) }
