@@ -1,15 +1,17 @@
 import sim
+import ./hall { set_game_count }
+import ./name { Name }
 
 test "a shake that panics is undone, and the shaking goes on" {
   sim.allow_panics(4)  // those of the 17th to the 20th second
   with Shared = new(1) {
     // The 17th shake spills, and then can't count that line of news.
-    shared_state.change(Shared, (room, _) => room.hall.game.count = Int.max_value())
+    shared_state.change(Shared, (room, _) => set_game_count(edit room.hall, Int.max_value()))
     tasks.cancel_when(
       () => {
         _ = tasks.sleep(20.5s)
         expect shared_state.read(Shared, room => room.workshop.now) == 16
-        shared_state.change(Shared, (room, _) => room.hall.game.count = 0)
+        shared_state.change(Shared, (room, _) => set_game_count(edit room.hall, 0))
         _ = tasks.sleep(3s)
         expect shared_state.read(Shared, room => room.workshop.now) == 19
       },

@@ -4,10 +4,11 @@ import shared_state
 import tasks
 import server/listener { Connection }
 import ./command { Misread }
+import ./hall { news_added }
 import ./name { Name }
 import ./play
 import ./refusal { Refusal }
-import ./room { Room, Shared, news_added }
+import ./room { Room, Shared }
 
 const max_line_size = 400
 
