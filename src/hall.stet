@@ -35,13 +35,14 @@ fn Feed.lines_after(self, heard: Int) -> List<read Line> {
   unheard
 }
 
-// These count the lines of each feed that a player has had, or that aren't meant for them.
-data Player { game_heard: Int, talk_heard: Int }
+// How far a player has read. It counts the lines of each feed that they've had, or that aren't
+// meant for them.
+data Bookmark { game_heard: Int, talk_heard: Int }
 
 // The players and their news. It holds nothing of the works, so code that's given only the hall
 // can't change them.
 pub type Hall {
-  players: Table<Text, Player> = Table(),
+  bookmarks: Table<Text, Bookmark> = Table(),  // one for each player who is here
 
   // They're kept apart, so that talk can't push the game's news out.
   game: Feed = Feed {},
@@ -51,25 +52,25 @@ pub type Hall {
 pub fn Hall.new() -> Hall { Hall {} }
 
 pub fn Hall.visit_tables(edit self, edit visitor: Visitor) {
-  @players.visit(edit visitor)
+  @bookmarks.visit(edit visitor)
   @game.lines.visit(edit visitor)
   @talk.lines.visit(edit visitor)
 }
 
 // Returns false if someone here has that name.
 pub fn Hall.join(edit self, edit tx: Tx, player: Name) -> Bool {
-  if @players.has(player) { return false }
+  if @bookmarks.has(player) { return false }
   @announce(edit tx, "* {player} comes in.")
-  @skip_news(player)
+  @bookmarks.put(player, @end_of_news())  // A newcomer hears only what happens from now on.
   true
 }
 
 pub fn Hall.leave(edit self, edit tx: Tx, player: Str) {
-  @players.remove(player)
+  @bookmarks.remove(player)
   @announce(edit tx, "* {player} leaves.")
 }
 
-pub fn Hall.who(self) -> Text { "At work: {@players.keys().sorted().join(", ")}." }
+pub fn Hall.who(self) -> Text { "At work: {@bookmarks.keys().sorted().join(", ")}." }
 
 pub fn Hall.say(edit self, edit tx: Tx, player: Str, message: Str) {
   @talk.add(Line { number: @news_count(), text: "<{player}> {message}" })
@@ -88,18 +89,20 @@ pub fn Hall.tell_others(edit self, edit tx: Tx, player: Str, text: Str) {
   require not @has_news_for(player)  // Or that would be skipped too.
 
   @announce(edit tx, text)
-  @skip_news(player)
+  @mark_all_heard(player)
 }
 
-fn Hall.skip_news(edit self, player: Str) {
-  @players.put(player, Player { game_heard: @game.count, talk_heard: @talk.count })
+fn Hall.end_of_news(self) -> Bookmark {
+  Bookmark { game_heard: @game.count, talk_heard: @talk.count }
 }
+
+fn Hall.mark_all_heard(edit self, player: Str) { @bookmarks.at_to_edit(player) = @end_of_news() }
 
 fn Hall.news_count(self) -> Int { @game.count + @talk.count }
 
 fn Hall.unheard_count(self, player: Str) -> Int {
-  reader = @players.at(player)
-  @news_count() - reader.game_heard - reader.talk_heard
+  bookmark = @bookmarks.at(player)
+  @news_count() - bookmark.game_heard - bookmark.talk_heard
 }
 
 pub fn Hall.has_news_for(self, player: Str) -> Bool { @unheard_count(player) > 0 }
@@ -109,8 +112,8 @@ pub fn Hall.take_news(edit self, player: Str) -> Text {
   unheard = @unheard_count(player)
   if unheard == 0 { return "" }
 
-  reader = @players.at(player)
-  var lines = @game.lines_after(reader.game_heard) + @talk.lines_after(reader.talk_heard)
+  bookmark = @bookmarks.at(player)
+  var lines = @game.lines_after(bookmark.game_heard) + @talk.lines_after(bookmark.talk_heard)
   lines.sort_by_int(line => line.number)
 
   missed = unheard - lines.size
@@ -120,6 +123,6 @@ pub fn Hall.take_news(edit self, player: Str) -> Text {
   }
 
   for line in lines { text.add("{line.text}\n") }
-  @skip_news(player)
+  @mark_all_heard(player)
   text
 }
