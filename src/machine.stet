@@ -161,7 +161,7 @@ pub fn Machine.has_room(self, target: Target) -> Bool {
 // Adds a new bead to the hopper. If that's full, the bead spills into the scrap.
 pub fn Machine.pour(edit self, bead: Bead) {
   claim @ledger.arrived == old @ledger.arrived + [bead]
-  claim @has_taken_in(old self, 1) and @has_only_filled_hopper_of(old self)
+  claim @has_poured(old self, 1) and @has_only_filled_hopper_of(old self)
 
   // Whatever its color, it spills exactly when the hopper is full.
   spec before = (old @parts)[hopper]
@@ -263,7 +263,7 @@ fn Machine.take_turn(edit self, name: Str, bead_count: Int, edit rng: Rng) {
   claim @ledger.arrived == start.ledger.arrived and @ledger.sold == start.ledger.sold
   claim @has_only_gained_from(start, start.parts[name], bead_count)
   claim @parts[name].backlog.size >= start.parts[name].backlog.size - bead_count
-  claim @keeps_backlogs_of(start, name)
+  claim @has_only_added_to_backlogs(start, name)
   claim every sketch: Sketch {
     if start.looks_like(sketch) { @is_at(rng, sketch.after_beads(name, bead_count, old rng)) }
   }
@@ -274,7 +274,7 @@ fn Machine.take_turn(edit self, name: Str, bead_count: Int, edit rng: Rng) {
     invariant @ledger.arrived == start.ledger.arrived and @ledger.sold == start.ledger.sold
     invariant @has_only_gained_from(start, start.parts[name], bead_count)
     invariant start.parts[name].backlog[done..].is_prefix_of(@parts[name].backlog)
-    invariant @keeps_backlogs_of(start, name)
+    invariant @has_only_added_to_backlogs(start, name)
     invariant every sketch: Sketch {
       if start.looks_like(sketch) {
         @is_at(rng, sketch.after_beads(name, done, old rng))
@@ -409,11 +409,11 @@ pub fn Machine.start_motor(edit self, name: Str) {
 
 pub fn Machine.stop_motors(edit self) {
   claim every _, part in @parts { not part.has_motor }
-  claim @has_layout_of(old self) and @has_contents_of(old self)
+  claim @has_layout_of(old self) and @has_moved_no_bead(old self)
 
   names = @parts.keys()
   for at, name in names {
-    invariant @has_layout_of(old self) and @has_contents_of(old self)
+    invariant @has_layout_of(old self) and @has_moved_no_bead(old self)
     invariant every done in names[..at] { not @parts[done].has_motor }
 
     @parts[name].has_motor = false
@@ -492,13 +492,13 @@ fn Machine.empty_out(edit self, name: Str) -> Salvage fails Refusal {
 }
 
 fn Machine.disconnect_all(edit self, receiver: Str) {
-  claim @has_contents_of(old self) and @nothing_leads_to(receiver)
+  claim @has_moved_no_bead(old self) and @nothing_leads_to(receiver)
   claim @has_motors_of(old self)
   claim @has_only_unhooked(old self, receiver)
 
   names = @parts.keys()
   for at, name in names {
-    invariant @parts.keys() == names and @has_contents_of(old self)
+    invariant @parts.keys() == names and @has_moved_no_bead(old self)
     invariant every done in names[..at] {
       every _, target in @parts[done].links { target != :part(receiver) }
     }
@@ -513,7 +513,7 @@ fn Machine.take_out(edit self, name: Str) {
     and @parts[name].plugs.is_empty()
   proved require name != hopper and @nothing_leads_to(name)
   claim every other: Text { other == name or @has_plugs_of(old self, other) }
-  claim @has_other_beads_of(old self, name, name) and not @parts.has(name)
+  claim @keeps_backlogs_but_for(old self, [name]) and not @parts.has(name)
   claim @has_taken_out(old self, name)
   claim every other: Text {
     other == name or @has_motor_on(other) == (old self).has_motor_on(other)

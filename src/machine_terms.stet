@@ -115,7 +115,7 @@ spec fn Machine.is_one_step_from(self, before: Machine) -> Bool {
 }
 
 // Whether the other parts' beads are all still waiting, in the same order.
-spec fn Machine.keeps_backlogs_of(self, before: Machine, but_for: Str) -> Bool {
+spec fn Machine.has_only_added_to_backlogs(self, before: Machine, but_for: Str) -> Bool {
   every name, part in before.parts {
     name == but_for or (@parts.has(name) and part.backlog.is_prefix_of(@parts[name].backlog))
   }
@@ -127,29 +127,37 @@ pub spec fn Machine.has_plugs_of(self, before: Machine, name: Str) -> Bool {
     or (@parts.has(name) and @parts[name].plugs == before.parts[name].plugs)
 }
 
-// Whether no bead has come or gone, and each is in the part that it was in.
-pub spec fn Machine.has_beads_of(self, before: Machine) -> Bool {
+// Whether no bead has come or gone, and each has the place that it had in a backlog or in a hole.
+pub spec fn Machine.has_moved_no_bead(self, before: Machine) -> Bool {
+  identical(@ledger, before.ledger) and every name, part in before.parts {
+    @parts.has(name) and @parts[name].backlog == part.backlog and @parts[name].plugs == part.plugs
+  }
+}
+
+// Whether no bead has come or gone, and each is in the part that it was in. Plugs may have come
+// loose.
+pub spec fn Machine.keeps_beads_in_their_parts(self, before: Machine) -> Bool {
   identical(@ledger, before.ledger) and every name, part in before.parts {
     @parts.has(name) and @parts[name].backlog + @parts[name].plugs == part.backlog + part.plugs
   }
 }
 
-// Whether every part but these still holds just the beads that it did.
-pub spec fn Machine.has_other_beads_of(self, before: Machine, one: Str, another: Str) -> Bool {
+// Whether every part but these has just the backlog that it had. It says nothing of plugs.
+spec fn Machine.keeps_backlogs_but_for(self, before: Machine, names: [Text]) -> Bool {
   every name, part in before.parts {
-    name == one or name == another or (@parts.has(name) and @parts[name].backlog == part.backlog)
+    names.has(name) or (@parts.has(name) and @parts[name].backlog == part.backlog)
   }
 }
 
 // Whether a part's beads have gone to the hopper in their order, until that was full, and the rest
-// to the scrap. No other bead has moved.
+// to the scrap. No other backlog has changed.
 pub spec fn Machine.has_salvaged(self, before: Machine, name: Str) -> Bool {
   part = before.parts.get(name) else return false
   beads = part.backlog + part.plugs
   count = max(0, min(beads.size, 200 - before.parts[hopper].load()))
   @parts[hopper].backlog == before.parts[hopper].backlog + beads[..count]
     and @ledger.departed == before.ledger.departed + beads[count..]
-    and @has_other_beads_of(before, name, hopper)
+    and @keeps_backlogs_but_for(before, [name, hopper])
 }
 
 pub spec fn Machine.has_bins(self, names: Set<Text>) -> Bool {
@@ -174,13 +182,6 @@ pub spec fn Machine.has_sold(self, before: Machine, names: [Text]) -> Bool {
     and @ledger.arrived == before.ledger.arrived
 }
 
-// Whether the same parts hold the same beads, however they're connected.
-pub spec fn Machine.has_contents_of(self, before: Machine) -> Bool {
-  identical(@ledger, before.ledger) and every name, part in before.parts {
-    @parts.has(name) and @parts[name].backlog == part.backlog and @parts[name].plugs == part.plugs
-  }
-}
-
 spec fn Machine.nothing_leads_to(self, name: Str) -> Bool {
   every _, part in @parts {
     every _, target in part.links { target != :part(name) }
@@ -189,7 +190,7 @@ spec fn Machine.nothing_leads_to(self, name: Str) -> Bool {
 
 // Whether `count` more beads have been poured, none has been sold, no part has been changed and no
 // plug has come loose.
-pub spec fn Machine.has_taken_in(self, before: Machine, count: Int) -> Bool {
+pub spec fn Machine.has_poured(self, before: Machine, count: Int) -> Bool {
   @keeps_links_and_plugs_of(before)
     and @has_layout_of(before)
     and @ledger.sold == before.ledger.sold
@@ -198,7 +199,7 @@ pub spec fn Machine.has_taken_in(self, before: Machine, count: Int) -> Bool {
 }
 
 // Whether each bead that has been poured since says that it's from this delivery.
-pub spec fn Machine.has_only_taken_from(self, before: Machine, delivery: Int) -> Bool {
+pub spec fn Machine.new_beads_are_from(self, before: Machine, delivery: Int) -> Bool {
   every at, bead in @ledger.arrived { at < before.ledger.poured or bead.delivery == delivery }
 }
 

@@ -51,7 +51,7 @@ pub spec fn leaves_beads_be(before: Workshop, action: Action, after: Workshop) -
     }
     :remove(name) => after.machine.has_salvaged(before.machine, name)
     :fill(number, bins) => after.has_filled(before, number, bins)
-    else => after.machine.has_beads_of(before.machine)
+    else => after.machine.keeps_beads_in_their_parts(before.machine)
   }
 }
 

@@ -83,8 +83,8 @@ pub spec fn Workshop.dumped_since(self, before: Workshop) -> Int {
 pub spec fn Workshop.has_only_run_since(self, before: Workshop) -> Bool {
   is_doubled = before.machine.parts[hopper].has_motor and @now % 600 != 0
   @now == before.now + 1
-    and @machine.has_taken_in(before.machine, if is_doubled { 12 } else { 6 })
-    and @machine.has_only_taken_from(before.machine, @now / 600 + 1)
+    and @machine.has_poured(before.machine, if is_doubled { 12 } else { 6 })
+    and @machine.new_beads_are_from(before.machine, @now / 600 + 1)
     and (if @now % 600 == 0 {
       @books.has_closed(before.books, @dumped_since(before))
     } else {
@@ -138,7 +138,7 @@ pub fn Workshop.tick(edit self) -> List<Event> {
 }
 
 fn Workshop.change_delivery(edit self) -> List<Event> {
-  claim @machine.has_layout_of(old @machine) and @machine.has_contents_of(old @machine)
+  claim @machine.has_layout_of(old @machine) and @machine.has_moved_no_bead(old @machine)
   claim every _, part in @machine.parts { not part.has_motor }
   claim @books.has_closed(old @books, 0)
 
@@ -163,15 +163,15 @@ fn Workshop.renew_orders(edit self) -> List<Event> {
 // Pours the seed's next beads, and then the extra ones that a motor brings. Those leave the supply
 // alone, or a motor would change every later delivery. Returns how many beads spilled.
 fn Workshop.pour(edit self, bead_count: Size, extra_count: Size = 0) -> Int {
-  claim @machine.has_taken_in(old @machine, bead_count + extra_count)
-  claim @machine.has_only_taken_from(old @machine, @now / 600 + 1)
+  claim @machine.has_poured(old @machine, bead_count + extra_count)
+  claim @machine.new_beads_are_from(old @machine, @now / 600 + 1)
   claim @machine.has_only_filled_hopper_of(old @machine)
   claim @dumped_since(old self) == 0 and @machine.has_motors_of(old @machine)
 
   spilled = @machine.ledger.spilled
   number = @delivery_number()
   for done in 0..bead_count + extra_count {
-    invariant @machine.has_taken_in(old @machine, done)
+    invariant @machine.has_poured(old @machine, done)
     invariant @machine.has_only_filled_hopper_of(old @machine)
 
     edit rng = if done < bead_count { @supply } else { @luck }
