@@ -177,27 +177,10 @@ pub fn Machine.pour(edit self, bead: Bead) {
   }
 }
 
-spec fn Machine.leads_to_scrap(self) -> Bool {
-  any _, part in @parts {
-    any _, target in part.links { target is :scrap }
-  }
-}
-
-// Whether every part is still connected as it was, and still has the plugs that it had.
-spec fn Machine.keeps_links_and_plugs_of(self, before: Machine) -> Bool {
-  every name: Text {
-    @parts.has(name) == before.parts.has(name)
-      and if @parts.has(name) {
-        identical(@parts[name].links, before.parts[name].links)
-          and before.parts[name].plugs.is_prefix_of(@parts[name].plugs)
-      }
-  }
-}
-
 // Runs every part for a moment. A bead moves one step at most, so a loop can't run forever.
 pub fn Machine.shake(edit self, edit rng: Rng) {
   // Shaking frees no plug, and throws no bead away unless a player led an outlet to the scrap.
-  claim @keeps_links_and_plugs_of(old self)
+  claim @has_freed_no_plug(old self)
   claim (old self).leads_to_scrap() or identical(@ledger, old @ledger)
 
   // A bead moves one step at most, and only by an outlet that it has the shape for. So one that
@@ -225,7 +208,7 @@ pub fn Machine.shake(edit self, edit rng: Rng) {
   }
 
   for at, (name, bead_count) in turns {
-    invariant @keeps_links_and_plugs_of(start) and @has_layout_of(start)
+    invariant @has_freed_no_plug(start) and @has_layout_of(start)
     invariant @is_one_step_from(start)
     invariant every sketch: Sketch {
       if start.looks_like(sketch) { @is_at(rng, sketch.after_turns(at, old rng)) }
@@ -258,7 +241,7 @@ pub fn Machine.shake(edit self, edit rng: Rng) {
 fn Machine.take_turn(edit self, name: Str, bead_count: Int, edit rng: Rng) {
   proved require @parts.has(name) and 0 <= bead_count <= @parts[name].backlog.size
   spec start = old self
-  claim @keeps_links_and_plugs_of(start) and @has_layout_of(start)
+  claim @has_freed_no_plug(start) and @has_layout_of(start)
   claim start.leads_to_scrap() or identical(@ledger, start.ledger)
   claim @ledger.arrived == start.ledger.arrived and @ledger.sold == start.ledger.sold
   claim @has_only_gained_from(start, start.parts[name], bead_count)
@@ -269,7 +252,7 @@ fn Machine.take_turn(edit self, name: Str, bead_count: Int, edit rng: Rng) {
   }
 
   for done in 0..bead_count {
-    invariant @keeps_links_and_plugs_of(start) and @has_layout_of(start)
+    invariant @has_freed_no_plug(start) and @has_layout_of(start)
     invariant start.leads_to_scrap() or identical(@ledger, start.ledger)
     invariant @ledger.arrived == start.ledger.arrived and @ledger.sold == start.ledger.sold
     invariant @has_only_gained_from(start, start.parts[name], bead_count)

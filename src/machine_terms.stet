@@ -127,6 +127,13 @@ pub spec fn Machine.has_plugs_of(self, before: Machine, name: Str) -> Bool {
     or (@parts.has(name) and @parts[name].plugs == before.parts[name].plugs)
 }
 
+// Whether every part still has the plugs that it had. It may have more.
+spec fn Machine.has_freed_no_plug(self, before: Machine) -> Bool {
+  every name, part in before.parts {
+    @parts.has(name) and part.plugs.is_prefix_of(@parts[name].plugs)
+  }
+}
+
 // Whether no bead has come or gone, and each has the place that it had in a backlog or in a hole.
 pub spec fn Machine.has_moved_no_bead(self, before: Machine) -> Bool {
   identical(@ledger, before.ledger) and every name, part in before.parts {
@@ -182,6 +189,12 @@ pub spec fn Machine.has_sold(self, before: Machine, names: [Text]) -> Bool {
     and @ledger.arrived == before.ledger.arrived
 }
 
+spec fn Machine.leads_to_scrap(self) -> Bool {
+  any _, part in @parts {
+    any _, target in part.links { target is :scrap }
+  }
+}
+
 spec fn Machine.nothing_leads_to(self, name: Str) -> Bool {
   every _, part in @parts {
     every _, target in part.links { target != :part(name) }
@@ -191,7 +204,7 @@ spec fn Machine.nothing_leads_to(self, name: Str) -> Bool {
 // Whether `count` more beads have been poured, none has been sold, no part has been changed and no
 // plug has come loose.
 pub spec fn Machine.has_poured(self, before: Machine, count: Int) -> Bool {
-  @keeps_links_and_plugs_of(before)
+  @has_freed_no_plug(before)
     and @has_layout_of(before)
     and @ledger.sold == before.ledger.sold
     and before.ledger.arrived.is_prefix_of(@ledger.arrived)
