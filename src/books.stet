@@ -68,33 +68,22 @@ pub spec fn Books.dumped_in_all(self) -> Int {
   @ended.sum(past => past.account.dumped) + @current.dumped
 }
 
+// What's added to an account.
+pub spec data Entry { earned: Int = 0, motors: Int = 0, dumped: Int = 0, tips: Int = 0 }
+
 // Whether it's the same delivery's account, with just this much more in it.
-pub spec fn Account.adds_to(
-  self,
-  before: Account,
-  earned: Int,
-  motors: Int,
-  dumped: Int,
-  tips: Int,
-) -> Bool {
+pub spec fn Account.adds_to(self, before: Account, entry: Entry) -> Bool {
   @delivery == before.delivery
-    and @earned == before.earned + earned
-    and @motors == before.motors + motors
-    and @dumped == before.dumped + dumped
-    and @tips == before.tips + tips
+    and @earned == before.earned + entry.earned
+    and @motors == before.motors + entry.motors
+    and @dumped == before.dumped + entry.dumped
+    and @tips == before.tips + entry.tips
 }
 
 // Whether all that's happened is that this much has been entered for the current delivery.
-pub spec fn Books.has_entered(
-  self,
-  before: Books,
-  earned: Int,
-  motors: Int,
-  dumped: Int,
-  tips: Int,
-) -> Bool {
-  @current.adds_to(before.current, earned, motors, dumped, tips)
-    and @till == before.till + earned - motors
+pub spec fn Books.has_entered(self, before: Books, entry: Entry) -> Bool {
+  @current.adds_to(before.current, entry)
+    and @till == before.till + entry.earned - entry.motors
     and @ended == before.ended
 }
 
@@ -103,7 +92,7 @@ pub spec fn Books.has_entered(
 pub spec fn Books.has_closed(self, before: Books, dumped: Int) -> Bool {
   closing = @ended.last() else return false
   @ended == before.ended + [closing]
-    and closing.account.adds_to(before.current, 0, 0, dumped, 0)
+    and closing.account.adds_to(before.current, Entry { dumped })
     and closing.paid == min(closing.account.bill(), min(closing.account.earned, before.till))
     and closing.till == @till == before.till - closing.paid
     and @current is Account { earned: 0, motors: 0, dumped: 0, tips: 0, .. }

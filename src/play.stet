@@ -1,5 +1,6 @@
 // Carries out a player's command, and words the answer.
 import ./bead { Bead }
+import ./books { Entry }
 import ./command { Action, Question }
 import ./device { kind_name }
 import ./help
@@ -40,7 +41,8 @@ pub spec fn keeps_books(before: Workshop, action: Action, after: Workshop) -> Bo
   has_tipped = action is :tip(name, _)
     and after.machine.parts.get(name)?.backlog.size != before.machine.parts.get(name)?.backlog.size
   tips = if has_tipped { 1 } else { 0 }
-  after.books.has_entered(before.books, earned, motors, after.dumped_since(before), tips)
+  dumped = after.dumped_since(before)
+  after.books.has_entered(before.books, Entry { earned, motors, dumped, tips })
 }
 
 // Whether no bead has come in, and none has left its part but by a tip, a removal or a fill.

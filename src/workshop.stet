@@ -1,7 +1,7 @@
 // The whole game, and what happens in it as time passes. Time is counted in shakes.
 import random { Rng }
 import ./bead { Bead }
-import ./books { Books, Closing }
+import ./books { Books, Closing, Entry }
 import ./delivery { Delivery }
 import ./device { hole_count }
 import ./machine { Machine, Salvage, Target, hopper }
@@ -88,7 +88,7 @@ pub spec fn Workshop.has_only_run_since(self, before: Workshop) -> Bool {
     and (if @now % 600 == 0 {
       @books.has_closed(before.books, @dumped_since(before))
     } else {
-      @books.has_entered(before.books, 0, 0, @dumped_since(before), 0)
+      @books.has_entered(before.books, Entry { dumped: @dumped_since(before) })
     })
     and @board.reopens_nothing_since(before.board)
     and @board.keeps_orders_of(before.board, @now)
@@ -120,7 +120,7 @@ pub fn Workshop.tick(edit self) -> List<Event> {
   @machine.shake(edit @luck)
   @books.note_dumped(@machine.ledger.scrapped - scrapped)
   spec dumped = @dumped_since(old self)
-  prove @books.has_entered(old @books, 0, 0, dumped, 0)
+  prove @books.has_entered(old @books, Entry { dumped })
   var events = @warnings().filter(warning => not before.has(warning))
   if @now % shakes_per_delivery == 0 { events.append(@change_delivery()) }
   prove @dumped_since(old self) == dumped
@@ -202,7 +202,7 @@ pub fn Workshop.tip(edit self, name: Str, target: Target) -> Int fails Refusal {
 // Takes a part out, and enters any beads that it dumps in the books.
 pub fn Workshop.remove(edit self, name: Str) -> Salvage fails Refusal {
   claim if succeeds {
-    @books.has_entered(old @books, 0, 0, @dumped_since(old self), 0)
+    @books.has_entered(old @books, Entry { dumped: @dumped_since(old self) })
   }
 
   salvage = @machine.remove(name)
