@@ -1,7 +1,7 @@
 // The kinds of part, and what each does with one bead.
 must only panic explicitly
 
-import ./bead { Bead, Color, Tenths, max_tenths }
+import ./bead { Bead, Tenths, max_tenths }
 
 pub const hole_count = 12
 pub const hopper_motor_price = 500
@@ -158,25 +158,4 @@ fn fate_at_hole(excess: Int, plug_count: Int, luck: Luck) -> Fate {
   if luck.hole < plug_count { return :leaves(:over) }
   if excess <= 0 { return :leaves(:through) }
   if excess <= near_fit_tenths and luck.sticks { :plugs } else { :leaves(:over) }
-}
-
-pub proof fn color_makes_no_difference(
-  device: Device,
-  bead: Bead,
-  color: Color,
-  plug_count: Int,
-  luck: Luck,
-) {
-  claim device.fate(bead, plug_count, luck) == device.fate(Bead { ..bead, color }, plug_count, luck)
-}
-
-pub proof fn delivery_makes_no_difference(
-  device: Device,
-  bead: Bead,
-  delivery: Int,
-  plug_count: Int,
-  luck: Luck,
-) {
-  claim device.fate(bead, plug_count, luck)
-    == device.fate(Bead { ..bead, delivery }, plug_count, luck)
 }

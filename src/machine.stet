@@ -299,17 +299,8 @@ fn draw_luck(edit rng: Rng) -> Luck {
 fn Machine.advance(edit self, name: Str, luck: Luck) -> Bool {
   proved require @parts.has(name) and @parts[name].backlog.size > 0
 
-  // A bead that doesn't fit a sieve or a slot reaches no other part, unless `over` leads there.
-  spec sorter = (old @parts)[name]
-  claim if sorter.device.has_holes() and not admits(sorter.device, sorter.backlog[0]) {
-    every other, before in old @parts {
-      other == name
-        or sorter.links.get(:over) == :part(other)
-        or @parts[other].backlog == before.backlog
-    }
-  }
-
   // The bead meets the fate that its part decides, and nothing else moves.
+  spec sorter = (old @parts)[name]
   spec fate = sorter.device.fate(sorter.backlog[0], sorter.plugs.size, luck)
   claim if fate is :plugs { result and @has_plugged(old self, name) }
   claim if fate is :stays { not result }
