@@ -93,18 +93,15 @@ fn Room.tick(edit self, edit tx: Tx) {
 
 // Returns the player's reply, and tells the others.
 fn Room.act(edit self, edit tx: Tx, player: Str, action: Action) -> Text {
-  // The action is carried out once, and the workshop changes in no other way.
-  claim play.act.calls.size == 1
+  // The action is carried out once, and the workshop changes in no other way. So what play.act
+  // claims of an accepted action holds here too.
+  claim play.act.calls.size == 1 and if succeeds { play.act returned _ }
   claim before play.act(workshop, done) {
     identical(workshop, old @workshop) and identical(done, action)
   }
 
   claim every play.act(workshop, _) returned _ { succeeds and identical(@workshop, workshop) }
   claim if action is :fill(number, bins) and (old @workshop).can_fill(number, bins) { succeeds }
-
-  claim if succeeds { play.keeps_plugs(old @workshop, action, @workshop) }
-  claim if succeeds { play.trades_fairly(old @workshop, action, @workshop) }
-  claim if succeeds { play.leaves_beads_be(old @workshop, action, @workshop) }
 
   deed = @workshop.edit_value(workshop => play.act(edit workshop, action))
   @hall.tell_others(edit tx, player, "* {player} {deed}")
