@@ -115,26 +115,33 @@ pub fn Workshop.tick(edit self) -> List<Event> {
   claim every Machine.shake(shaken, _) returned _ { @machine.has_only_filled_hopper_of(shaken) }
 
   @now += 1
-  before = @warnings()
+  var events = @shake_machine()
+  if @now % shakes_per_delivery == 0 { events.append(@change_delivery()) }
+  spilled = @pour(beads_per_shake, @extra_bead_count())
+  if spilled > 0 { events.append(@note_spill()) }
+  events + @renew_orders()
+}
+
+// Shakes the machine, and enters what that dumps in the books. Returns the warnings that are new.
+fn Workshop.shake_machine(edit self) -> List<Event> {
+  claim @books.has_entered(old @books, Entry { dumped: @dumped_since(old self) })
+  claim @machine.has_poured(old @machine, 0) and @machine.has_motors_of(old @machine)
+
+  earlier_warnings = @warnings()
   scrapped = @machine.ledger.scrapped
   @machine.shake(edit @luck)
   @books.note_dumped(@machine.ledger.scrapped - scrapped)
-  spec dumped = @dumped_since(old self)
-  prove @books.has_entered(old @books, Entry { dumped })
-  var events = @warnings().filter(warning => not before.has(warning))
-  if @now % shakes_per_delivery == 0 { events.append(@change_delivery()) }
-  prove @dumped_since(old self) == dumped
-  prove if @now % 600 == 0 { @books.has_closed(old @books, dumped) }
+  @warnings().filter(warning => not earlier_warnings.has(warning))
+}
 
-  extra_count = if @machine.parts[hopper].has_motor { beads_per_shake } else { 0 }
-  if @pour(beads_per_shake, extra_count) > 0 {
-    is_old_news = @last_spill is some(spill) and @now - spill <= spill_quiet_shakes
-    if not is_old_news { events.push(:spilling) }
-    @last_spill = @now
+fn Workshop.warnings(self) -> List<Event> {
+  var warnings = List<Event>()
+  for name, part in @machine.parts {
+    if part.plugs.size >= hole_count / 2 { warnings.push(:clogging(name)) }
+    if part.device is :bin and part.is_full() { warnings.push(:bin_full(name)) }
   }
 
-  prove @dumped_since(old self) == dumped
-  events + @renew_orders()
+  warnings
 }
 
 fn Workshop.change_delivery(edit self) -> List<Event> {
@@ -148,16 +155,9 @@ fn Workshop.change_delivery(edit self) -> List<Event> {
   [:delivery_ended(closing), :new_delivery(@delivery_number())]
 }
 
-fn Workshop.renew_orders(edit self) -> List<Event> {
-  claim @board.keeps_orders_of(old @board, @now) and @board.has_nothing_due(@now)
-  claim @board.orders.size >= 3 and @board.allows_time_since(old @board, @now)
-
-  var events = @board.expire(@now).map(number => Event.order_expired(number))
-  while @board.post(@now, edit @luck) is some(number) {
-    events.push(:order_posted(number, @board.orders[number]))
-  }
-
-  events
+// How many more fresh beads a shake pours, on account of the hopper's motor.
+fn Workshop.extra_bead_count(self) -> Size {
+  if @machine.parts[hopper].has_motor { beads_per_shake } else { 0 }
 }
 
 // Pours the seed's next beads, and then the extra ones that a motor brings. Those leave the supply
@@ -181,14 +181,23 @@ fn Workshop.pour(edit self, bead_count: Size, extra_count: Size = 0) -> Int {
   @machine.ledger.spilled - spilled
 }
 
-fn Workshop.warnings(self) -> List<Event> {
-  var warnings = List<Event>()
-  for name, part in @machine.parts {
-    if part.plugs.size >= hole_count / 2 { warnings.push(:clogging(name)) }
-    if part.device is :bin and part.is_full() { warnings.push(:bin_full(name)) }
+// Remembers that beads spilled in this shake. Returns the news of that, unless it's old news.
+fn Workshop.note_spill(edit self) -> List<Event> {
+  is_old_news = @last_spill is some(spill) and @now - spill <= spill_quiet_shakes
+  @last_spill = @now
+  if is_old_news { [] } else { [:spilling] }
+}
+
+fn Workshop.renew_orders(edit self) -> List<Event> {
+  claim @board.keeps_orders_of(old @board, @now) and @board.has_nothing_due(@now)
+  claim @board.orders.size >= 3 and @board.allows_time_since(old @board, @now)
+
+  var events = @board.expire(@now).map(number => Event.order_expired(number))
+  while @board.post(@now, edit @luck) is some(number) {
+    events.push(:order_posted(number, @board.orders[number]))
   }
 
-  warnings
+  events
 }
 
 // Tips a part, and enters that in the books. Returns how many beads moved.
