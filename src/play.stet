@@ -105,6 +105,8 @@ pub fn act(edit workshop: Workshop, action: Action) -> Text {
   claim if action is :motor(name) { succeeds == (old workshop).can_hire_motor(name) }
   claim if fails { identical(workshop, old workshop) }
 
+  // An action that can earn, cost or dump anything goes through Workshop, which enters that in the
+  // books. The others go straight to the machine, and keeps_books proves that they need no entry.
   match action {
     :build(name, device) => {
       workshop.machine.build(name, device)
