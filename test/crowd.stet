@@ -1,20 +1,10 @@
 // Runs the built server at its largest: a full floor of full parts, and a full house of players.
-import exec
-import net
-import settings
 import tasks
 import server/listener { Connection }
+import ./harness { await_line, start_server }
 
 const player_count = 200
 const bin_count = 29  // With the hopper, a sieve and a chute, that's the most parts allowed.
-
-// Reads lines until one contains `wanted`, and returns it.
-fn await_line(edit player: Connection, wanted: Str) -> Text {
-  loop {
-    line = player.read_line(1000).utf8_lossy()
-    if line.contains(wanted) { return line }
-  }
-}
 
 fn ask(edit player: Connection, line: Str, wanted: Str) -> Text {
   player.send("{line}\n")
@@ -65,17 +55,11 @@ fn fill_the_floor(edit builder: Connection) {
 }
 
 fn main() {
-  program = Env.get("PROGRAM") else panic("PROGRAM isn't set")
-  port = settings.port("PORT") else panic("PORT isn't set")
-  command = exec.any_program(program, ["--listen", "127.0.0.1:{port}", "--shake-ms", "2"])
-  :started(server) = exec.start(command, exec.Start { output: :pipe, error: :inherit })
-    else panic("the server didn't start")
-  if Exec.stream(server, :output)?.next() is none { panic("the server didn't start") }
-
-  sockets = List.filled_by(player_count, _ => net.connect("127.0.0.1", port))
+  server = start_server(shake_ms: 2)
+  sockets = List.filled_by(player_count, _ => server.connect())
   var players = sockets.map(socket => listener.wrap_outgoing(socket.id(), 30s))
   for n, edit player in players { _ = ask(edit player, "p{n}", "Hello, p{n}.") }
-  turned_away = net.connect("127.0.0.1", port)
+  turned_away = server.connect()
   var latecomer = listener.wrap_outgoing(turned_away.id(), 30s)
   _ = await_line(edit latecomer, "The workshop is full.")
   fill_the_floor(edit players[0])
@@ -92,5 +76,5 @@ fn main() {
     }
   })
 
-  if exec.stop(server, :term, 10s) is not :exited(0) { panic("the server didn't stop cleanly") }
+  server.stop()
 }
