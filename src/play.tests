@@ -3,7 +3,8 @@ import ./bead { Bead, Color, Tenths }
 import ./device { Device, Luck, Outlet }
 import ./machine { Part, Target }
 import ./name { Name }
-import ./steps { Step, opening, sell_planted_beads }
+import ./planting { plant_beads, sell_planted_beads }
+import ./steps { Step, opening }
 import ./study { Measure }
 
 fn take_step(edit workshop: Workshop, step: Step) {
@@ -260,10 +261,8 @@ fn workshop_with_bins(bins: [(Str, Int, Int)]) -> Workshop {
   var workshop = Workshop(1)
   _ = workshop.machine.tip("hopper", :scrap)
   for (name, red_count, blue_count) in bins {
-    for color in List.filled(red_count, Color.red) + List.filled(blue_count, Color.blue) {
-      workshop.machine.pour(Bead { length: 30, width: 30, thickness: 30, color, delivery: 1 })
-    }
-
+    colors = List.filled(red_count, Color.red) + List.filled(blue_count, Color.blue)
+    plant_beads(edit workshop.machine, colors)
     workshop.machine.build(Name(name), :bin)
     _ = workshop.machine.tip("hopper", :part(name))
   }

@@ -1,11 +1,9 @@
 // Steps of play, for the tests that draw them.
-import ./bead { Bead, Tenths }
+import ./bead { Tenths }
 import ./command { Action }
 import ./device { Device }
 import ./machine { Machine, Target }
 import ./name { Name }
-import ./play
-import ./workshop { Workshop }
 
 // There are few names, so that steps often meet at the same part.
 pub type Spot = hopper | a | b | c | d
@@ -56,20 +54,3 @@ pub const opening: List<Step> = [
   :connect(:a, false, :b),
   :connect(:b, true, :hopper),
 ]
-
-// Fills the first open order with beads that are made for it. That takes a tip of the hopper into
-// the scrap, and another into a bin.
-pub fn sell_planted_beads(edit workshop: Workshop) {
-  (number, order) = workshop.board.orders.map((number, order) => (number, copy order))[0]
-  _ = play.act(edit workshop, :tip("hopper", :scrap))
-  planted = Bead { length: 30, width: 30, thickness: 30, color: order.color, delivery: 1 }
-  for _ in 0..order.count { workshop.machine.pour(planted) }
-  for action in [
-    Action.build("jar", :bin),
-    :tip("hopper", :part("jar")),
-    :fill(number, Set.of(["jar"])),
-    :remove("jar"),
-  ] {
-    _ = play.act(edit workshop, action)
-  }
-}

@@ -1,4 +1,5 @@
 import random
+import ./planting { plant_beads }
 
 test "the overview shows each part's load, where it leads, and what's in the way" {
   var workshop = Workshop(1)
@@ -20,10 +21,7 @@ test "an inspection shows a chute's backlog and a bin's purity" {
   var machine = Machine()
   machine.build("back", :chute)
   machine.build("jar", :bin)
-  for color in [Color.red, :blue, :red, :red] {
-    machine.pour(Bead { length: 30, width: 30, thickness: 30, color, delivery: 1 })
-  }
-
+  plant_beads(edit machine, [:red, :blue, :red, :red])
   _ = machine.tip("hopper", :part("back"))
   expect inspection(machine, "back").lines() == [
     "back (chute) has a backlog of 4 beads, and handles 4 a shake.",
@@ -72,10 +70,7 @@ test "plugs are counted and shown apart from the backlog, and slow the part down
 test "the overview shows a bin's purity, and accounts for its beads once they're sold" {
   var workshop = Workshop(1)  // Order 1 is for 50 red at 85%.
   _ = workshop.machine.tip("hopper", :scrap)
-  for color in List.filled(5, Color.blue) + List.filled(55, Color.red) {
-    workshop.machine.pour(Bead { length: 30, width: 30, thickness: 30, color, delivery: 1 })
-  }
-
+  plant_beads(edit workshop.machine, List.filled(5, Color.blue) + List.filled(55, Color.red))
   workshop.machine.build("jar", :bin)
   _ = workshop.machine.tip("hopper", :part("jar"))
   expect overview(workshop).contains("60/200  91% red\n")

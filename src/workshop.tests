@@ -2,7 +2,8 @@ import ./bead { Color }
 import ./books { Account }
 import ./command { Action }
 import ./play
-import ./steps { Spot, Step, opening, sell_planted_beads }
+import ./planting { sell_planted_beads }
+import ./steps { Spot, Step, opening }
 
 // Returns the events, apart from those about orders.
 fn Workshop.run(edit self, shake_count: Int) -> List<Event> {
