@@ -18,7 +18,7 @@ fn sieve_line() -> Machine {
 }
 
 // Pours the beads before each of the shakes.
-fn Machine.run(edit self, shake_count: Int, beads: [Bead] = []) {
+fn Machine.pour_and_shake(edit self, shake_count: Int, beads: [Bead] = []) {
   var rng = random.new(1)
   for _ in 0..shake_count {
     for bead in beads { @pour(bead) }
@@ -68,9 +68,9 @@ test "the longest possible loop needs a chute too, in whatever order it's connec
 
 test "beads are sorted, one step for each shake" {
   var machine = sieve_line()
-  machine.run(1, [small, large, small])
+  machine.pour_and_shake(1, [small, large, small])
   expect machine.parts["mesh"].backlog == [small, large, small]
-  machine.run(1)
+  machine.pour_and_shake(1)
   expect machine.parts["fines"].backlog == [small, small]
   expect machine.parts["rest"].backlog == [large]
 }
@@ -95,7 +95,7 @@ test "each kind of part holds and handles as many beads as README.md says" {
   }
 
   expect machine.parts["it"].load() == capacity
-  machine.run(1)
+  machine.pour_and_shake(1)
   expect machine.parts["it"].load() == capacity - pace * speed
 }
 
@@ -104,7 +104,7 @@ test "the hopper holds 200 beads, and handles 10 a shake" {
   machine.connect(hopper, :out, :scrap)
   for _ in 0..201 { machine.pour(small) }
   expect machine.parts[hopper].load() == 200
-  machine.run(1)
+  machine.pour_and_shake(1)
   expect machine.parts[hopper].load() == 190
 }
 
@@ -132,8 +132,8 @@ test "a bead waits at an outlet that leads nowhere, and holds up the others" {
   var machine = machine_with([("mesh", :sieve(30))])
   machine.connect(hopper, :out, :part("mesh"))
   machine.connect("mesh", :through, :scrap)
-  machine.run(1, [small, large, small])
-  machine.run(5)
+  machine.pour_and_shake(1, [small, large, small])
+  machine.pour_and_shake(5)
   expect machine.parts["mesh"].backlog == [large, small] and machine.ledger.scrapped == 1
 }
 
@@ -142,13 +142,13 @@ test "a bead that waits lands on a hole afresh at each shake" {
   for _ in 0..200 { machine.pour(small) }
   expect machine.tip(hopper, :part("fines")) == 200
   machine.pour(small)
-  machine.run(200)
+  machine.pour_and_shake(200)
   expect machine.parts["rest"].backlog.last() == small
 }
 
 test "a full bin backs the line up, until the hopper spills" {
   var machine = sieve_line()
-  machine.run(450, [large])
+  machine.pour_and_shake(450, [large])
   expect machine.parts.map((_, part) => part.load()) == [200, 40, 0, 200]
   expect machine.ledger.poured == 450 and machine.ledger.scrapped == 10
 }
@@ -156,10 +156,10 @@ test "a full bin backs the line up, until the hopper spills" {
 test "near fits plug every hole in time, and then even small beads ride over" {
   var machine = sieve_line()
   machine.connect("mesh", :over, :scrap)
-  machine.run(400, [near_fit])  // The last hole takes 36 beads on average.
+  machine.pour_and_shake(400, [near_fit])  // The last hole takes 36 beads on average.
   machine.connect("mesh", :over, :part("rest"))
   expect machine.parts["mesh"].plugs == List.filled(hole_count, near_fit)
-  machine.run(20, [small])
+  machine.pour_and_shake(20, [small])
   expect machine.parts["fines"].backlog.is_empty() and machine.parts["rest"].backlog.has(small)
 }
 
@@ -169,22 +169,22 @@ test "returned leftovers swamp a loop, and every one is still there" {
   machine.connect("mesh", :over, :part("back"))
   machine.connect("back", :out, :part(hopper))
   mix = [large, large, large, small]
-  machine.run(100, mix)
+  machine.pour_and_shake(100, mix)
   expect machine.ledger.scrapped == 0
   expect machine.parts.values().sum(part => part.backlog.count(bead => bead == large)) == 300
 
   // Once the loop is full of leftovers, every fresh bead spills.
-  machine.run(200, mix)
+  machine.pour_and_shake(200, mix)
   before = machine
-  machine.run(100, mix)
+  machine.pour_and_shake(100, mix)
   expect machine.ledger.scrapped == before.ledger.scrapped + 400
   expect machine.parts["fines"].load() == before.parts["fines"].load() < 150
 }
 
 fn clogged_line() -> Machine {
   var machine = sieve_line()
-  machine.run(30, [near_fit])
-  machine.run(2)
+  machine.pour_and_shake(30, [near_fit])
+  machine.pour_and_shake(2)
   expect machine.parts["mesh"].plugs.size > 0 and machine.parts["mesh"].backlog.is_empty()
   machine
 }
@@ -202,7 +202,7 @@ test "a wider mesh lets the old plugs through" {
   plugs = machine.parts["mesh"].plugs
   expect machine.adjust("mesh", :slot(31)) fails :not_adjustable("mesh")
   machine.adjust("mesh", :sieve(31))
-  machine.run(2)
+  machine.pour_and_shake(2)
   expect machine.parts["fines"].backlog == plugs
 }
 
