@@ -289,8 +289,8 @@ test "the maker takes more than one bin could hold, for the usual pay and no bil
   expect answer(workshop, :books).ends_with("dumped 0, tips 0, bill 0, profit 225.")
 }
 
-// Says what a fill of order 1 gets, from NOTES.md, by adding up the numbers that the bins were
-// given. It's none if the order is met.
+// Says what a fill of order 1 gets, from README.md and NOTES.md, by adding up the numbers that the
+// bins were given. It's none if the order is met.
 fn plain_refusal(bins: [(Str, Int, Int)], typed: [Str]) -> Text? {
   for name in typed {
     if name == "hopper" { return "Orders are filled from bins, and hopper isn't one." }

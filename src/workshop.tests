@@ -187,8 +187,8 @@ test "beads are still shown as old in the sixth delivery" {
   for name in twins.real.machine.parts.keys() { twins.expect_old_beads_are_marked(name) }
 }
 
-// A workshop, and a clerk who keeps plain books for it, from NOTES.md. He forgets no delivery, and
-// finds the dumped beads by counting those that are left.
+// A workshop, and a clerk who keeps plain books for it, from README.md and NOTES.md. He forgets no
+// delivery, and finds the dumped beads by counting those that are left.
 type Clerk { real: Workshop, pages: List<Page> = [Page {}], motors: Set<Text> = Set() }
 
 data Page { earned: Int = 0, motors: Int = 0, dumped: Int = 0, tips: Int = 0, paid: Int = 0 }
