@@ -24,7 +24,7 @@ None.
 - In the shake that announces a delivery, beads first move with the motors still running, and what's dumped counts in the old one. Then its bill is paid and all motors stop, and then 6 beads of the new one are poured. Everyone hears the old one's account just before the announcement.
 
 ### The machine
-- A bead moves one step in a shake at most. If its outlet leads nowhere, or to a full part, it waits and holds up those behind it. On a sieve or a slot it lands on a hole again at each shake, so it may leave by the other outlet, or become a plug.
+- If a bead's outlet leads nowhere, or to a full part, it waits and holds up those behind it. On a sieve or a slot it lands on a hole again at each shake, so it may leave by the other outlet, or become a plug.
 - Returned beads get into the hopper before fresh ones do. Fresh ones that spill are counted as scrap, and nothing comes back from the scrap.
 - A sieve or a slot has 12 holes. A bead lands on one at random, and rides `over` if that's plugged, even if it would have fit.
 - A bead that's 0.1 or 0.2 mm too big plugs an open hole one time in three. `knock` and `set` put the plugs at the end of the backlog.

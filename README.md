@@ -89,13 +89,13 @@ NOTES.md has the finer rules.
 
 ## What's proved, and what's only tested
 These rules are proved, however the machine is built and played. `stet prove --list-claims` lists the exact claims.
-- No bead is duplicated or lost, even in a loop of chutes.
+- No bead is duplicated or lost, even in a loop, and every loop has a chute.
 - A bead only goes through an opening that it fits, and moves one step in a shake at most. No part holds more than the table says, or goes faster than that, or than twice that with a motor.
 - Where a shake, a tip or a removal sends a bead never depends on its color or its delivery.
-- An order is filled exactly when it's open and the named bins together meet its count and purity. It takes just their beads, and is paid once.
+- An order keeps its terms until it's filled or runs out. It's filled exactly when it's open and the named bins together meet its count and purity. The maker takes just their beads, and pays once.
 - The till is never below zero, and holds what orders have paid, less what it has paid for motors and bills. Every scrapped bead either spilled, or counts toward exactly one delivery's bill.
 - A plug stays until its part is knocked, set or removed. A motor runs until its delivery ends or its part is removed, and no longer.
-- Only a shake, or a command that's accepted, changes the works. A command changes only the settings and connections that it's about.
+- Only a shake, or a command that's accepted, changes the works. A command is carried out once at most, and changes only the settings and connections that it's about.
 
 The proofs start at a command that has been read, and stop before its reply is worded. They trust Stet's library to make one change at a time, and to undo one that fails. These things are only tested:
 - Commands are read correctly. Those other than `fill` and `motor` are refused only when they should be, and each refusal gives the right reason.
