@@ -234,6 +234,11 @@ pub fn Machine.shake(edit self, edit rng: Rng) {
     spec before = self
     @take_turn(name, bead_count, edit rng)
     prove @has_only_gained_from(before, start.parts[name], bead_count)
+
+    // No other part has lost a bead. The proof of the paces is slow to find without this.
+    prove every other, part in before.parts {
+      other == name or @parts[other].backlog.size >= part.backlog.size
+    }
   }
 }
 

@@ -171,6 +171,7 @@ fn Workshop.pour(edit self, bead_count: Size, extra_count: Size = 0) -> Int {
   spilled = @machine.ledger.spilled
   number = @delivery_number()
   for done in 0..bead_count + extra_count {
+    // Each pass pours one bead, which joins the hopper or spills.
     invariant @machine.has_poured(old @machine, done)
     invariant @machine.has_only_filled_hopper_of(old @machine)
 
